@@ -1,0 +1,17 @@
+# Notes
+
+## Open questions about the spec
+- **What does describing the groups cost?** SPEC.md doesn't say. The usual method for this job
+  (cross-associations) pays for the groups' sizes but not for who is in them, and so finds groups
+  in pure noise. This package pays for both, and so finds fewer groups in small or faint tables.
+- **What if splitting the most mixed group doesn't help?** The next most mixed is tried, and so on,
+  since one large noisy group would otherwise hide every other block.
+
+## Rules that must always hold
+1. Every row and every column is in exactly one group, and no group is empty.
+2. A block's count is the number of filled cells in it, so the counts add up to the table's.
+3. A split is kept only if it shortens the total description, with the groups' own cost included.
+4. The display order shows every row and column once, with each group's members side by side.
+5. A cell that's reported as surprising really does break its block's pattern, and no cell that's
+   left out is more surprising.
+6. The table is the one that I gave: no filled cell is lost, invented or counted twice.
