@@ -1,0 +1,101 @@
+// A division of a table's rows, or of its columns, into groups.
+
+// Groups are numbered from 0, with no gaps.
+pub type Grouping {
+  // The group of each row, or of each column.
+  pub readonly group_of: List<Int>,
+  // How many members each group has.
+  pub readonly sizes: List<Int>,
+}
+  claim every group in @group_of { 0 <= group < @sizes.size }
+  claim every group, size in @sizes { size > 0 and size == @group_of.count(each => each == group) }
+
+// Puts lines that have the same label in the same group. The groups are in the order of their
+// labels, and a label that no line has gets no group.
+internal fn Grouping.of(labels: [Int], label_count: Size) -> Grouping {
+  require every label in labels { 0 <= label < label_count }
+  claim result.group_of.size == labels.size
+
+  tallies = tally(labels, label_count)
+  var sizes = List<Int>(), group_of_label = List<Int>()
+  spec var label_of_group = List<Int>()
+  for at, size in tallies {
+    invariant group_of_label.size == at and label_of_group.size == sizes.size
+    invariant every label, group in group_of_label {
+      if tallies[label] > 0 { label_of_group.get(group) == label }
+    }
+
+    invariant every group, label in label_of_group {
+      group_of_label.get(label) == group and sizes[group] == tallies[label] and sizes[group] > 0
+    }
+
+    group_of_label.push(sizes.size)
+    if size > 0 {
+      sizes.push(size)
+      spec label_of_group = label_of_group + [at]
+    }
+  }
+
+  group_of = labels.map(label => group_of_label[label])
+  prove every label in labels { tallies[label] > 0 }
+  prove every line, group in group_of { label_of_group.get(group) == labels[line] }
+  prove every group, size in sizes { size == group_of.count(each => each == group) } by {
+    same_lines_same_count(labels, label_of_group[group], group_of, group)
+  }
+
+  Grouping { group_of, sizes }
+}
+
+proof fn same_lines_same_count(labels: [Int], label: Int, groups: [Int], group: Int) {
+  require labels.size == groups.size
+  require every line in 0..labels.size { (labels[line] == label) == (groups[line] == group) }
+  claim labels.count(each => each == label) == groups.count(each => each == group)
+
+  if labels.size > 0 {
+    same_lines_same_count(labels[..labels.size - 1], label, groups[..groups.size - 1], group)
+  }
+}
+
+// Puts all the lines in one group, or makes no group if there are none.
+internal fn Grouping.whole(line_count: Size) -> Grouping {
+  Grouping.of(List.filled(line_count, 0), 1)
+}
+
+pub fn Grouping.count(self) -> Size { @sizes.size }
+
+// Returns a group's rows, or its columns, in rising order.
+pub fn Grouping.members(self, group: Int) -> List<Int> {
+  require 0 <= group < @count()
+  claim every line in result { @group_of.get(line) == group }
+  claim every line, each in @group_of {
+    if each == group { result.has(line) }
+  }
+
+  var members = List<Int>()
+  for line, each in @group_of {
+    if each == group { members.push(line) }
+  }
+
+  members
+}
+
+// Returns every row, or every column, in the order to show them: group 0's members, then group 1's,
+// and so on.
+pub fn Grouping.display_order(self) -> List<Int> {
+  claim is_permutation(result, range_list(0, @group_of.size))
+  claim every i in 1..result.size { @group_of[result[i - 1]] <= @group_of[result[i]] }
+
+  var order = List.filled_by(@group_of.size, line => Int(line))
+  order.sort_by_int(line => @group_of[line])
+  order
+}
+
+fn tally(labels: [Int], label_count: Size) -> List<Int> {
+  proved require every label in labels { 0 <= label < label_count }
+  claim result.size == label_count
+  claim every label, size in result { size == labels.count(each => each == label) }
+
+  var sizes = List.filled(label_count, 0)
+  for label in labels { sizes[label] += 1 }
+  sizes
+}
