@@ -1,0 +1,86 @@
+// Moves each row, or each column, to the group that describes it most briefly.
+
+import ./blocks { Blocks, total_length }
+import ./groupings { Grouping }
+import ./tables { Axis }
+
+// Regroups the rows and the columns in turn, until neither shortens the description.
+internal fn regroup(edit blocks: Blocks) {
+  claim total_length(blocks) <= total_length(old blocks)
+  claim identical(blocks.table, old blocks.table)
+
+  loop {
+    decreases total_length(blocks)
+
+    rows_moved = regroup_once(edit blocks, :rows)
+    columns_moved = regroup_once(edit blocks, :columns)
+    if not rows_moved and not columns_moved { return }
+  }
+}
+
+// Regroups one axis, and says whether that shortened the description. If not, nothing changes.
+internal fn regroup_once(edit blocks: Blocks, axis: Axis) -> Bool {
+  grouping = blocks.grouping(axis)
+  if grouping.count() < 2 { return false }
+  labels = cheapest_groups(blocks, axis)
+  if labels == grouping.group_of { return false }
+  blocks.keep_if_shorter(blocks.with_grouping(axis, Grouping.of(labels, grouping.count())))
+}
+
+// What a line would cost in each group, in bits, at the blocks' present densities.
+type Prices {
+  // The price of a line with no filled cells, with that of saying which group it's in.
+  empty_line: List<F64>,
+  // What each filled cell adds, by the group that crosses the line there and then by the line's.
+  filled_cell: List<List<F64>>,
+}
+
+fn Prices.of(blocks: Blocks, axis: Axis) -> Prices {
+  own = blocks.grouping(axis)
+  var empty_line = own.sizes.map(size => (F64(own.group_of.size) / F64(size)).log2())
+  var filled_cell = List<List<F64>>()
+  for crossing, width in blocks.grouping(axis.other).sizes {
+    var extras = List<F64>()
+    for group, height in own.sizes {
+      // Half a cell of each kind is added, or a pure block's price for the other would be infinite.
+      filled = blocks.filled_at(axis, group, crossing)
+      yes = F64(filled) + 0.5
+      no = F64(height * width - filled) + 0.5
+      empty_line[group] += F64(width) * (yes / no).log1p() / F64(2.0).ln()
+      extras.push((no / yes).log2())
+    }
+
+    filled_cell.push(extras)
+  }
+
+  Prices { empty_line, filled_cell }
+}
+
+// Returns the cheapest group for each line. In a tie, a line stays where it is.
+simd fn cheapest_groups(blocks: Blocks, axis: Axis) -> List<Int> {
+  prices = Prices.of(blocks, axis)
+  lines = blocks.table.lines(axis)
+  crossing_of = blocks.grouping(axis.other).group_of
+  var labels = copy blocks.grouping(axis).group_of, costs = copy prices.empty_line
+  for line in 0..labels.size {
+    costs.copy_from(prices.empty_line)
+    for position in lines.filled_in(line) {
+      add_to(edit costs, prices.filled_cell[crossing_of[position]])
+    }
+
+    var cheapest = labels[line], lowest = costs[cheapest]
+    for group, cost in costs {
+      if cost < lowest { (cheapest, lowest) = (group, cost) }
+    }
+
+    labels[line] = cheapest
+  }
+
+  labels
+}
+
+inline fn add_to(edit totals: [F64], amounts: [F64]) {
+  require amounts.size == totals.size
+
+  for i in 0..totals.size { totals[i] += amounts[i] }
+}
