@@ -61,6 +61,17 @@ internal fn Grouping.whole(line_count: Size) -> Grouping {
   Grouping.of(List.filled(line_count, 0), 1)
 }
 
+// Divides one group, given a half (0 or 1) for each of its members. Half 1 becomes a new last
+// group, so the other groups keep their numbers as long as half 0 has a member.
+internal fn Grouping.split(self, group: Int, halves: [Int]) -> Grouping {
+  var labels = copy @group_of
+  for at, line in @members(group) {
+    if halves[at] == 1 { labels[line] = @count() }
+  }
+
+  Grouping.of(labels, @count() + 1)
+}
+
 pub fn Grouping.count(self) -> Size { @sizes.size }
 
 // Returns a group's rows, or its columns, in rising order.

@@ -24,3 +24,7 @@ test "groups follow their labels, and are shown one after another" (drawn: List<
   for group in 0..grouping.count() { shown.append(grouping.members(group)) }
   expect grouping.display_order() == shown
 }
+
+test "a split makes a new last group" {
+  expect Grouping.of([0, 1, 0, 2, 0], 3).split(0, [1, 0, 1]).group_of == [3, 1, 0, 2, 3]
+}

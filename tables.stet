@@ -121,3 +121,14 @@ fn Cell.along(self, axis: Axis) -> Int {
     :columns => @column
   }
 }
+
+// Makes a table whose rows are some of this one's lines, in the order given.
+internal fn Table.select(self, axis: Axis, lines: [Int]) -> Table {
+  var cells = List<Cell>()
+  for row, line in lines {
+    for column in @lines(axis).filled_in(line) { cells.push(Cell { row, column }) }
+  }
+
+  width = if axis is :rows { @column_count } else { @row_count }
+  Table.new(lines.size, width, cells) catch e { panic("part of a table is a table, but {e}") }
+}

@@ -41,3 +41,10 @@ test "rows and columns both list just the given cells" (pairs: List<(Position, P
     expect in_column == all.filter(row => given.has(at(row, line)))
   }
 }
+
+test "selected rows or columns become the rows of a new table" {
+  table = Table.new(3, 2, [at(0, 1), at(2, 0), at(2, 1)])
+  expect table.select(:rows, [1, 2]).cells == [at(1, 0), at(1, 1)]
+  turned = table.select(:columns, [1])
+  expect (turned.row_count, turned.column_count) == (1, 3) and turned.cells == [at(0, 0), at(0, 2)]
+}
