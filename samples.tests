@@ -1,5 +1,6 @@
 // Tables for the other tests.
 
+import random
 import ./blocks { Blocks }
 import ./groupings { Grouping }
 import ./tables { Cell, Table }
@@ -22,3 +23,33 @@ pub fn cut(table: Table, rows: [Int], columns: [Int]) -> Blocks {
 }
 
 pub fn grouped(labels: [Int]) -> Grouping { Grouping.of(labels, (labels.max() else 0) + 1) }
+
+// A random table, with the groups that it was made from.
+pub data Planted { table: Table, rows: List<Int>, columns: List<Int> }
+
+// Makes shuffled groups of the given sizes, and fills each block's cells with the given chance.
+pub fn plant(seed: Int, heights: [Int], widths: [Int], chance: fn(Int, Int) -> F64) -> Planted {
+  var rng = random.new(seed), cells = List<Cell>()
+  rows = shuffled_labels(edit rng, heights)
+  columns = shuffled_labels(edit rng, widths)
+  for row, row_group in rows {
+    for column, column_group in columns {
+      if rng.chance(chance(row_group, column_group)) { cells.push(Cell { row, column }) }
+    }
+  }
+
+  table = Table.new(rows.size, columns.size, cells) catch e { panic("{e}") }
+  Planted { table, rows, columns }
+}
+
+fn shuffled_labels(edit rng: random.Rng, sizes: [Int]) -> List<Int> {
+  var labels = List<Int>()
+  for label, size in sizes { labels.grow_by(size, label) }
+  rng.shuffle(edit labels)
+  labels
+}
+
+// Says whether two lists of labels make the same groups, whatever their numbers.
+pub fn same_groups(a: [Int], b: [Int]) -> Bool {
+  a.map(label => a.find(label)) == b.map(label => b.find(label))
+}

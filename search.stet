@@ -1,0 +1,59 @@
+// Looks for the groupings that describe a table most briefly.
+
+import ./blocks { Blocks, total_length }
+import ./lengths { cells_length }
+import ./regrouping { regroup }
+import ./splitting { Strip, split_by_counts }
+import ./tables { Axis }
+
+// Splits and regroups until no split that's tried shortens the description.
+internal fn shorten(edit blocks: Blocks) {
+  claim total_length(blocks) <= total_length(old blocks)
+  claim identical(blocks.table, old blocks.table)
+
+  loop {
+    decreases total_length(blocks)
+
+    // Regrouping reads the whole table several times, so it waits until each group has had its try.
+    before = blocks.length.total()
+    for (axis, group) in most_mixed_first(blocks) {
+      invariant total_length(blocks) <= before
+
+      try_split(edit blocks, axis, group)
+    }
+
+    if blocks.length.total() == before { return }
+    regroup(edit blocks)
+  }
+}
+
+// Splits a group, if that shortens the total description.
+fn try_split(edit blocks: Blocks, axis: Axis, group: Int) {
+  claim total_length(blocks) < total_length(old blocks) or identical(blocks, old blocks)
+  claim identical(blocks.table, old blocks.table)
+
+  strip = Strip.of(blocks, axis, group)
+  if split_by_counts(blocks, strip) is some(split) { _ = blocks.keep_if_shorter(split) }
+}
+
+// Lists the groups of both axes that might be split, by the bits that a member's cells take.
+fn most_mixed_first(blocks: Blocks) -> List<(Axis, Int)> {
+  var groups = List<(Axis, Int)>()
+  for axis in Axis.all {
+    for group, size in blocks.grouping(axis).sizes {
+      if size > 1 and mixedness(blocks, axis, group) > 0.0 { groups.push((axis, group)) }
+    }
+  }
+
+  groups.sorted_by(((axis, group)) => -mixedness(blocks, axis, group))
+}
+
+fn mixedness(blocks: Blocks, axis: Axis, group: Int) -> F64 {
+  size = blocks.grouping(axis).sizes[group]
+  var length = 0
+  for crossing, width in blocks.grouping(axis.other).sizes {
+    length += cells_length(blocks.filled_at(axis, group, crossing), size * width)
+  }
+
+  F64(length) / F64(size)
+}

@@ -1,0 +1,42 @@
+import ./samples { Planted, cut, drawn, plant, same_groups }
+import ./tables { Table }
+
+fn searched(table: Table) -> Blocks {
+  var blocks = Blocks.whole(Frozen.of(table))
+  shorten(edit blocks)
+  blocks
+}
+
+fn is_recovered(planted: Planted) -> Bool {
+  found = searched(planted.table)
+  same_groups(found.rows.group_of, planted.rows)
+    and same_groups(found.columns.group_of, planted.columns)
+}
+
+fn diagonal(row: Int, column: Int, inside: F64, outside: F64) -> F64 {
+  if row == column { inside } else { outside }
+}
+
+test "the most mixed group comes first, and pure groups and single lines are left out" {
+  table = drawn(["#...", "....", "#.#.", ".#.#", "####", "####", "##.."])
+  blocks = cut(table, [0, 0, 1, 1, 2, 2, 3], [0, 0, 0, 0])
+
+  // A column takes 5.1 bits, and a row 4 in group 1 and 2.2 in group 0.
+  expect most_mixed_first(blocks) == [(:columns, 0), (:rows, 1), (:rows, 0)]
+}
+
+test "noisy blocks of different sizes are recovered" {
+  expect is_recovered(plant(each(0..5), [90, 30], [80, 30], (r, c) => diagonal(r, c, 0.9, 0.05)))
+}
+
+test "the two group counts are chosen separately" {
+  densities = [[0.95, 0.95], [0.95, 0.05], [0.05, 0.05]]
+  expect is_recovered(plant(each(0..5), [30, 40, 50], [40, 70], (r, c) => densities[r][c]))
+}
+
+test "noise is left as one block" {
+  density = each(0.01, 0.1, 0.5, 0.95)
+  expect searched(plant(each(0..5), [120], [90], (_, _) => density).table).filled
+      .map(row => row.size)
+    == [1]
+}
