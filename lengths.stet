@@ -44,11 +44,13 @@ pub fn Length.cell_bits(self) -> F64 { to_bits(@cells) }
 fn grouping_length(sizes: [Int]) -> Microbits {
   if sizes.is_empty() { return 0 }
   line_count = sizes.sum()
-  count = F64(sizes.size)
+  sizes_length(sizes.size, line_count) + sizes.sum(size => share_length(size, line_count))
+}
 
-  // The last group's size follows from the others'.
-  count_and_sizes = (count * (count + 1.0)).log2() + (count - 1.0) * F64(line_count).log2()
-  from_bits(count_and_sizes) + sizes.sum(size => share_length(size, line_count))
+// The length of the number of groups and of their sizes. The last size follows from the others.
+internal fn sizes_length(group_count: Int, line_count: Int) -> Microbits {
+  count = F64(group_count)
+  from_bits((count * (count + 1.0)).log2() + (count - 1.0) * F64(line_count).log2())
 }
 
 // The length of a block's count, which is a number from 0 to its area.

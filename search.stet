@@ -2,11 +2,12 @@
 
 import ./blocks { Blocks, total_length }
 import ./lengths { cells_length }
+import ./merging { merge_alike }
 import ./regrouping { regroup }
 import ./splitting { Strip, split_by_counts }
 import ./tables { Axis }
 
-// Splits and regroups until no split that's tried shortens the description.
+// Splits, regroups and merges until no split that's tried shortens the description.
 internal fn shorten(edit blocks: Blocks) {
   claim total_length(blocks) <= total_length(old blocks)
   claim identical(blocks.table, old blocks.table)
@@ -23,7 +24,22 @@ internal fn shorten(edit blocks: Blocks) {
     }
 
     if blocks.length.total() == before { return }
+    settle(edit blocks)
+  }
+}
+
+// Regroups and merges until neither shortens the description.
+fn settle(edit blocks: Blocks) {
+  claim total_length(blocks) <= total_length(old blocks)
+  claim identical(blocks.table, old blocks.table)
+
+  loop {
+    decreases total_length(blocks)
+
     regroup(edit blocks)
+    rows_merged = merge_alike(edit blocks, :rows)
+    columns_merged = merge_alike(edit blocks, :columns)
+    if not rows_merged and not columns_merged { return }
   }
 }
 
