@@ -4,7 +4,7 @@ import ./blocks { Blocks, total_length }
 import ./lengths { cells_length }
 import ./merging { merge_alike }
 import ./regrouping { regroup }
-import ./splitting { Strip, split_by_counts }
+import ./splitting { Strip, split_by_counts, split_by_pattern }
 import ./tables { Axis }
 
 // Splits, regroups and merges until no split that's tried shortens the description.
@@ -49,7 +49,8 @@ fn try_split(edit blocks: Blocks, axis: Axis, group: Int) {
   claim identical(blocks.table, old blocks.table)
 
   strip = Strip.of(blocks, axis, group)
-  if split_by_counts(blocks, strip) is some(split) { _ = blocks.keep_if_shorter(split) }
+  if split_by_counts(blocks, strip) is some(split) and blocks.keep_if_shorter(split) { return }
+  if split_by_pattern(blocks, strip) is some(split) { _ = blocks.keep_if_shorter(split) }
 }
 
 // Lists the groups of both axes that might be split, by the bits that a member's cells take.

@@ -40,3 +40,22 @@ test "noise is left as one block" {
       .map(row => row.size)
     == [1]
 }
+
+test "equal blocks on a diagonal are recovered" {
+  sizes = List.filled(each(2, 3, 5, 8), 20)
+  noise = each(0.0, 0.05)
+  expect is_recovered(plant(each(0..3), sizes, sizes, (r, c) => diagonal(r, c, 1.0 - noise, noise)))
+}
+
+test "a small block is found in a large noisy table" {
+  expect is_recovered(plant(each(0..3), [15, 300], [15, 300], (r, c) => if r + c == 0 {
+    0.95
+  } else {
+    0.03
+  }))
+}
+
+test "blocks are found beside a more mixed group that can't be split" {
+  densities = [[0.5, 0.0, 0.0], [0.0, 0.95, 0.0], [0.0, 0.0, 0.95]]
+  expect is_recovered(plant(each(0..3), [100, 12, 12], [100, 12, 12], (r, c) => densities[r][c]))
+}

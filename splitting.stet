@@ -1,10 +1,14 @@
 // Proposes ways to split a group. Each is worked out on just that group's part of the table, so a
 // try costs little even when there are many groups.
 
+import random
 import ./blocks { Blocks }
 import ./groupings { Grouping }
-import ./regrouping { regroup_once }
-import ./tables { Axis }
+import ./regrouping { regroup, regroup_once }
+import ./tables { Axis, Lines }
+
+// The pattern only has to be near enough for regrouping to take over from it.
+const power_iterations = 16
 
 // One group's lines, as the rows of a table of their own, with the crossing lines as its columns.
 internal type Strip { axis: Axis, group: Int, blocks: Blocks }
@@ -60,6 +64,71 @@ fn most_uneven_counts(strip: Blocks) -> List<F64>? {
         .count(column => strip.columns.group_of[column] == uneven)
     )
   })
+}
+
+// Splits the group together with one that crosses it. That finds what counts can't: two blocks of
+// the same size on a diagonal give every row the same count, until the columns are split too.
+internal fn split_by_pattern(blocks: Blocks, strip: Strip) -> Blocks? {
+  pattern = try strongest_pattern(strip.blocks)
+  crossing = pattern.main_column_group(strip.blocks.columns)
+  columns = strip.blocks.columns.members(crossing)
+  own_halves = try cut_in_two(pattern.rows)
+  crossing_halves = try cut_in_two(columns.map(column => pattern.columns[column]))
+
+  // Selecting columns turns the block on its side, so the group's members are now the columns.
+  block = Frozen.of(strip.blocks.table.select(:columns, columns))
+  var trial = Blocks.of(block, crossing_halves, own_halves)
+  regroup(edit trial)
+  if trial.length.total() >= Blocks.whole(block).length.total() { return none }
+  blocks.with_groupings(
+    strip.axis,
+    blocks.grouping(strip.axis).split(strip.group, trial.columns.group_of),
+    strip.blocks.columns.split(crossing, trial.rows.group_of),
+  )
+}
+
+// A score for each row and column. Cells tend to be filled where the two have the same sign.
+type Pattern { rows: List<F64>, columns: List<F64> }
+
+// Finds the strongest pattern that the strip's groups don't already explain, or none if there isn't
+// one. That's the first pair of singular vectors of the strip, less its groups' means.
+fn strongest_pattern(strip: Blocks) -> Pattern? {
+  // The seed is fixed, so that a table always gets the same answer.
+  var rng = random.new(0)
+  var rows = List.filled_by(strip.table.row_count, _ => rng.float())
+  var columns = List.filled(strip.table.column_count, 0.0)
+  subtract_group_means(edit rows, strip.rows)
+  for _ in 0..power_iterations {
+    scale = rows.sum(score => score * score).sqrt()
+    if scale == 0.0 { return none }
+    for edit score in rows { score /= scale }
+    add_up_crossing_scores(edit columns, strip.table.lines(:columns), rows)
+    subtract_group_means(edit columns, strip.columns)
+    add_up_crossing_scores(edit rows, strip.table.lines(:rows), columns)
+    subtract_group_means(edit rows, strip.rows)
+  }
+
+  Pattern { rows, columns }
+}
+
+fn add_up_crossing_scores(edit scores: [F64], lines: Lines, crossing_scores: [F64]) {
+  for line in 0..scores.size {
+    scores[line] = lines.filled_in(line).sum(position => crossing_scores[position])
+  }
+}
+
+fn subtract_group_means(edit scores: [F64], grouping: Grouping) {
+  var means = List.filled(grouping.count(), 0.0)
+  for line, group in grouping.group_of { means[group] += scores[line] }
+  for group, size in grouping.sizes { means[group] /= F64(size) }
+  for line, group in grouping.group_of { scores[line] -= means[group] }
+}
+
+// The column group that holds the most of the pattern.
+fn Pattern.main_column_group(self, columns: Grouping) -> Int {
+  var weights = List.filled(columns.count(), 0.0)
+  for column, score in @columns { weights[columns.group_of[column]] += score * score }
+  weights.find_max_by(weight => weight) else panic("a strip with a pattern has a column")
 }
 
 // Divides scores into low and high, at the point that leaves the least variance within the two.

@@ -1,4 +1,4 @@
-import ./samples { cut, drawn }
+import ./samples { cut, drawn, same_groups }
 
 test "scores are cut at their main gap" {
   expect cut_in_two([9.0, 1.0, 2.0, 8.0, 0.0])?.group_of == [1, 0, 0, 1, 0]
@@ -24,4 +24,20 @@ test "columns are split in the same way" {
 test "rows that are alike aren't split" {
   blocks = cut(drawn(List.filled(9, "#..#")), List.filled(9, 0), [0, 0, 0, 0])
   expect split_by_counts(blocks, Strip.of(blocks, :rows, 0)) is none
+}
+
+test "equal blocks on a diagonal are split on both axes at once" {
+  axis = each(Axis.all)
+  table = drawn(["#.#.#.#.", "#.#.#.#.", ".#.#.#.#", "#.#.#.#.", ".#.#.#.#", ".#.#.#.#"])
+  blocks = Blocks.whole(Frozen.of(table))
+  strip = Strip.of(blocks, axis, 0)
+  expect split_by_counts(blocks, strip) is none
+  split = split_by_pattern(blocks, strip) else panic("no split")
+  expect same_groups(split.rows.group_of, [0, 0, 1, 0, 1, 1])
+  expect same_groups(split.columns.group_of, [0, 1, 0, 1, 0, 1, 0, 1])
+}
+
+test "an empty or a full block has no pattern" {
+  blocks = Blocks.whole(Frozen.of(drawn(List.filled(3, each("...", "###")))))
+  expect split_by_pattern(blocks, Strip.of(blocks, :rows, 0)) is none
 }
