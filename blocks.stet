@@ -7,6 +7,12 @@ import ./groupings { Grouping }
 import ./lengths { Length }
 import ./tables { Axis, Cell, Table }
 
+// Where one row group meets one column group. Its area is its number of cells.
+pub data Block { filled: Int, area: Int } where 0 <= filled <= area and area > 0
+
+// The share of the block's cells that are filled, from 0 to 1.
+pub fn Block.density(self) -> F64 { F64(@filled) / F64(@area) }
+
 internal type Blocks {
   internal readonly table: Frozen<Table>,
   internal readonly rows: Grouping,
@@ -70,6 +76,11 @@ fn count_filled(table: Table, rows: Grouping, columns: Grouping) -> List<List<In
   }
 
   filled
+}
+
+internal fn Blocks.block(self, row_group: Int, column_group: Int) -> Block {
+  area = @rows.sizes[row_group] * @columns.sizes[column_group]
+  Block { filled: @filled[row_group][column_group], area }
 }
 
 internal fn Blocks.grouping(self, axis: Axis) -> read Grouping {

@@ -1,11 +1,60 @@
-// Sorts the rows and columns of a sparse yes-or-no table into matching blocks.
+// Sorts the rows and columns of a sparse yes-or-no table into matching blocks, choosing both group
+// counts by how briefly the table can be described.
+//
+// Make a Table from its filled cells, and pass it to `cluster`.
 
 pub module
 
+import ./arranging { arrange }
+import ./blocks { Blocks }
+import ./groupings
+import ./lengths
+import ./search { shorten }
 import ./tables
-
-pub type Side = tables.Side
 
 pub type Table = tables.Table
 pub type Cell = tables.Cell
 pub type TableError = tables.TableError
+pub type Side = tables.Side
+pub type Grouping = groupings.Grouping
+pub type Block = blocks.Block
+pub type Length = lengths.Length
+
+// A table with its rows and columns grouped. Groups are numbered in the order to show them.
+pub type Clustering {
+  found: Blocks,
+  // The length of the table's description as one block, to compare with `length()`.
+  pub readonly ungrouped_length: Length,
+}
+
+// Groups a table's rows and columns. The same table always gets the same answer.
+pub fn cluster(take table: Table) -> Clustering {
+  claim identical(result.table(), old table)
+  claim result.rows().group_of.size == (old table).row_count
+  claim result.columns().group_of.size == (old table).column_count
+
+  var found = Blocks.whole(Frozen.of(table))
+  ungrouped_length = found.length
+  shorten(edit found)
+  Clustering { found: arrange(found), ungrouped_length }
+}
+
+pub fn Clustering.table(self) -> read Table { @found.table }
+
+pub fn Clustering.rows(self) -> read Grouping { @found.rows }
+
+pub fn Clustering.columns(self) -> read Grouping { @found.columns }
+
+// The length of the table's description with these groups.
+pub fn Clustering.length(self) -> Length { @found.length }
+
+pub fn Clustering.block(self, row_group: Int, column_group: Int) -> Block {
+  require 0 <= row_group < @rows().count(), 0 <= column_group < @columns().count()
+  claim result.area == @rows().sizes[row_group] * @columns().sizes[column_group]
+  claim result.filled == @table().cells.count(cell => {
+    @rows().group_of.get(cell.row) == row_group
+      and @columns().group_of.get(cell.column) == column_group
+  })
+
+  @found.block(row_group, column_group)
+}

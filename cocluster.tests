@@ -1,0 +1,41 @@
+import ./samples { drawn, plant }
+
+test "a shuffled table is sorted into its blocks" {
+  found = cluster(drawn([
+    "#..#.#..#.",
+    ".##.#.##.#",
+    ".##.#.##.#",
+    "#..#.#..#.",
+    ".##.#.#..#",
+    "#..#.#..#.",
+    ".##.#.##.#",
+    "#..#.#..#.",
+  ]))
+
+  expect found.rows().group_of == [1, 0, 0, 1, 0, 1, 0, 1]
+  expect found.columns().group_of == [1, 0, 0, 1, 0, 1, 0, 0, 1, 0]
+  expect found.rows().display_order() == [1, 2, 4, 6, 0, 3, 5, 7]
+  expect found.columns().display_order() == [1, 2, 4, 6, 7, 9, 0, 3, 5, 8]
+  expect found.block(0, 0) == Block { filled: 23, area: 24 }
+  expect found.block(0, 1).density() == 0.0 and found.block(1, 1).density() == 1.0
+  expect found.length().bits() < found.ungrouped_length.bits()
+}
+
+test "a table with no rows or no columns has no groups on that side" {
+  (rows, columns) = each((0, 0), (0, 3), (3, 0))
+  found = cluster(Table.new(rows, columns, []))
+  expect found.rows().count() == min(rows, 1) and found.columns().count() == min(columns, 1)
+}
+
+test "an empty or a full table is one block" {
+  found = cluster(drawn(List.filled(each(1, 9), each(".", "#", ".........", "#########"))))
+  expect found.rows().count() == 1 and found.columns().count() == 1
+  expect found.length() == found.ungrouped_length and found.length().cell_bits() == 0.0
+}
+
+test "the answer doesn't depend on the order in which the cells were given" {
+  table = plant(3, [15, 25], [20, 10, 10], (r, c) => if r == c { 0.7 } else { 0.2 }).table
+  first = cluster(table)
+  second = cluster(Table.new(40, 40, table.cells.reversed()))
+  expect first.rows() == second.rows() and first.columns() == second.columns()
+}
