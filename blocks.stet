@@ -13,6 +13,9 @@ pub data Block { filled: Int, area: Int } where 0 <= filled <= area and area > 0
 // The share of the block's cells that are filled, from 0 to 1.
 pub fn Block.density(self) -> F64 { F64(@filled) / F64(@area) }
 
+// How many of the block's cells are empty.
+pub fn Block.empty(self) -> Int { @area - @filled }
+
 internal type Blocks {
   internal readonly table: Frozen<Table>,
   internal readonly rows: Grouping,

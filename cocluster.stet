@@ -10,6 +10,7 @@ import ./blocks { Blocks }
 import ./groupings
 import ./lengths
 import ./search { shorten }
+import ./surprises { most_surprising }
 import ./tables
 
 pub type Table = tables.Table
@@ -19,6 +20,7 @@ pub type Side = tables.Side
 pub type Grouping = groupings.Grouping
 pub type Block = blocks.Block
 pub type Length = lengths.Length
+pub type Surprise = surprises.Surprise
 
 // A table with its rows and columns grouped. Groups are numbered in the order to show them.
 pub type Clustering {
@@ -58,3 +60,7 @@ pub fn Clustering.block(self, row_group: Int, column_group: Int) -> Block {
 
   @found.block(row_group, column_group)
 }
+
+// Returns up to `limit` of the cells that break their block's pattern, with the most surprising
+// first. Ties go by row and then by column.
+pub fn Clustering.surprises(self, limit: Size) -> List<Surprise> { most_surprising(@found, limit) }

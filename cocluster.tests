@@ -19,6 +19,7 @@ test "a shuffled table is sorted into its blocks" {
   expect found.block(0, 0) == Block { filled: 23, area: 24 }
   expect found.block(0, 1).density() == 0.0 and found.block(1, 1).density() == 1.0
   expect found.length().bits() < found.ungrouped_length.bits()
+  expect found.surprises(5).map(each => (each.cell.row, each.cell.column)) == [(4, 7)]
 }
 
 test "a table with no rows or no columns has no groups on that side" {
