@@ -1,0 +1,58 @@
+// Times the package on large random tables, and shows how many groups it finds in each.
+
+import cocluster { Cell, Table, cluster }
+import random
+
+// A table with `kinds` equal blocks on its diagonal, once its rows and columns are sorted.
+data Shape {
+  name: Text,
+  rows: Int,
+  columns: Int,
+  kinds: Int,
+  cells_per_row: Int,
+  // A higher power crowds more of the cells into the first few columns, as best-sellers do.
+  skew: F64 = 1.0,
+}
+
+// This share of the cells is put anywhere in its row, and not in the row's block.
+const noise = 0.1
+
+const shapes: List<Shape> = [
+  Shape { name: "small", rows: 5000, columns: 2000, kinds: 10, cells_per_row: 20 },
+  Shape { name: "20 blocks", rows: 100_000, columns: 50_000, kinds: 20, cells_per_row: 20 },
+  Shape { name: "100 blocks", rows: 100_000, columns: 50_000, kinds: 100, cells_per_row: 20 },
+  Shape { name: "skewed", rows: 100_000, columns: 50_000, kinds: 20, cells_per_row: 20, skew: 3.0 },
+  Shape { name: "noise", rows: 100_000, columns: 50_000, kinds: 1, cells_per_row: 20 },
+  Shape { name: "very sparse", rows: 1_000_000, columns: 1_000_000, kinds: 1, cells_per_row: 1 },
+  Shape { name: "large", rows: 1_000_000, columns: 100_000, kinds: 20, cells_per_row: 10 },
+]
+
+fn random_cells(shape: Shape) -> List<Cell> {
+  var rng = random.new(1), cells = List<Cell>()
+  width = shape.columns / shape.kinds
+  for row in 0..shape.rows {
+    for _ in 0..shape.cells_per_row {
+      kind = if rng.chance(noise) { rng.below(shape.kinds) } else { row % shape.kinds }
+      rank = (rng.float().pow(shape.skew) * F64(width)).floor().to_int() else panic("it's finite")
+      cells.push(Cell { row, column: rank * shape.kinds + kind })
+    }
+  }
+
+  cells
+}
+
+// Runs the shapes that are named as arguments, or all of them.
+fn main() {
+  names = Env.args()
+  for shape in shapes {
+    if not names.is_empty() and not names.any(name => name == shape.name) { continue }
+    cells = random_cells(shape)
+    start = Clock.monotonic()
+    found = cluster(Table.new(shape.rows, shape.columns, cells))
+    surprises = found.surprises(10)
+    seconds = (Clock.monotonic() - start).float_seconds().to_fixed(1)
+    size = "{shape.rows} x {shape.columns}, {found.table().cells.size} filled"
+    groups = "{found.rows().count()} x {found.columns().count()} groups"
+    Console.print("{shape.name} ({size}): {groups} and {surprises.size} surprises in {seconds} s")
+  }
+}
