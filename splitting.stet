@@ -5,7 +5,7 @@ import random
 import ./blocks { Blocks }
 import ./groupings { Grouping }
 import ./regrouping { regroup, regroup_once }
-import ./tables { Axis, Lines }
+import ./tables { Axis }
 
 // The pattern only has to be near enough for regrouping to take over from it.
 const power_iterations = 16
@@ -93,35 +93,47 @@ type Pattern { rows: List<F64>, columns: List<F64> }
 // Finds the strongest pattern that the strip's groups don't already explain, or none if there isn't
 // one. That's the first pair of singular vectors of the strip, less its groups' means.
 fn strongest_pattern(strip: Blocks) -> Pattern? {
+  by_row = strip.table.lines(:rows)
+  all_rows = List.filled_by(strip.table.row_count, row => Int(row))
+
+  // Most columns miss a narrow strip altogether, so the iterations leave those out.
+  all_columns = List.filled_by(strip.table.column_count, column => Int(column))
+  used = all_columns.filter(column => not strip.table.lines(:columns).filled_in(column).is_empty())
+
   // The seed is fixed, so that a table always gets the same answer.
   var rng = random.new(0)
-  var rows = List.filled_by(strip.table.row_count, _ => rng.float())
-  var columns = List.filled(strip.table.column_count, 0.0)
-  subtract_group_means(edit rows, strip.rows)
-  for _ in 0..power_iterations {
+  var rows = all_rows.map(_ => rng.float()), columns = List.filled(all_columns.size, 0.0)
+  subtract_group_means(edit rows, strip.rows, all_rows)
+  for iteration in 1..=power_iterations {
     scale = rows.sum(score => score * score).sqrt()
     if scale == 0.0 { return none }
-    for edit score in rows { score /= scale }
-    add_up_crossing_scores(edit columns, strip.table.lines(:columns), rows)
-    subtract_group_means(edit columns, strip.columns)
-    add_up_crossing_scores(edit rows, strip.table.lines(:rows), columns)
-    subtract_group_means(edit rows, strip.rows)
+    for column in used { columns[column] = 0.0 }
+    for row, score in rows {
+      share = score / scale
+      for column in by_row.filled_in(row) { columns[column] += share }
+    }
+
+    subtract_group_means(
+      edit columns,
+      strip.columns,
+      if iteration < power_iterations { used } else { all_columns },
+    )
+    for row in all_rows {
+      rows[row] = by_row.filled_in(row).sum(column => columns[column])
+    }
+
+    subtract_group_means(edit rows, strip.rows, all_rows)
   }
 
   Pattern { rows, columns }
 }
 
-fn add_up_crossing_scores(edit scores: [F64], lines: Lines, crossing_scores: [F64]) {
-  for line in 0..scores.size {
-    scores[line] = lines.filled_in(line).sum(position => crossing_scores[position])
-  }
-}
-
-fn subtract_group_means(edit scores: [F64], grouping: Grouping) {
+// Changes only the listed lines' scores, and takes the others to be 0.
+fn subtract_group_means(edit scores: [F64], grouping: Grouping, lines: [Int]) {
   var means = List.filled(grouping.count(), 0.0)
-  for line, group in grouping.group_of { means[group] += scores[line] }
+  for line in lines { means[grouping.group_of[line]] += scores[line] }
   for group, size in grouping.sizes { means[group] /= F64(size) }
-  for line, group in grouping.group_of { scores[line] -= means[group] }
+  for line in lines { scores[line] -= means[grouping.group_of[line]] }
 }
 
 // The column group that holds the most of the pattern.
