@@ -3,7 +3,7 @@
 import ./blocks { Blocks, total_length }
 import ./lengths { cells_length }
 import ./merging { merge_alike }
-import ./regrouping { regroup }
+import ./regrouping { regroup_once }
 import ./splitting { Strip, split_by_counts, split_by_pattern }
 import ./tables { Axis }
 
@@ -28,7 +28,8 @@ internal fn shorten(edit blocks: Blocks) {
   }
 }
 
-// Regroups and merges until neither shortens the description.
+// Regroups and merges until neither shortens the description. Merging is tried in every round, as
+// two groups that are nearly alike would otherwise trade members for a long time.
 fn settle(edit blocks: Blocks) {
   claim total_length(blocks) <= total_length(old blocks)
   claim identical(blocks.table, old blocks.table)
@@ -36,10 +37,15 @@ fn settle(edit blocks: Blocks) {
   loop {
     decreases total_length(blocks)
 
-    regroup(edit blocks)
-    rows_merged = merge_alike(edit blocks, :rows)
-    columns_merged = merge_alike(edit blocks, :columns)
-    if not rows_merged and not columns_merged { return }
+    before = blocks.length.total()
+    for axis in Axis.all {
+      invariant total_length(blocks) <= before
+
+      _ = regroup_once(edit blocks, axis)
+      _ = merge_alike(edit blocks, axis)
+    }
+
+    if blocks.length.total() == before { return }
   }
 }
 
