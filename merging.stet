@@ -44,12 +44,21 @@ fn worthwhile_merges(blocks: Blocks, axis: Axis) -> List<Merge> {
   if count < 2 { return [] }
   line_count = grouping.group_of.size
   one_less = sizes_length(count, line_count) - sizes_length(count - 1, line_count)
-  apart = List.filled_by(count, group => length_as_one(blocks, axis, [group]))
+
+  // This looks at every pair of groups, so it saves the logarithms that it can. Overheads depend
+  // only on a group's size, and many pairs add up to the same one.
+  var overheads = Map<Int, Int>()
+  apart = List.filled_by(count, group => {
+    overhead(blocks, axis, grouping.sizes[group]) + cells_as_one(blocks, axis, [group])
+  })
+
   var merges = List<Merge>()
   for first in 0..count {
     for second in first + 1..count {
-      saving =
-        one_less + apart[first] + apart[second] - length_as_one(blocks, axis, [first, second])
+      size = grouping.sizes[first] + grouping.sizes[second]
+      together = overheads.get_or_insert_by(size, () => overhead(blocks, axis, size))
+        + cells_as_one(blocks, axis, [first, second])
+      saving = one_less + apart[first] + apart[second] - together
       if saving > 0 { merges.push(Merge { first, second, saving }) }
     }
   }
@@ -57,14 +66,19 @@ fn worthwhile_merges(blocks: Blocks, axis: Axis) -> List<Merge> {
   merges.sorted_by(merge => -merge.saving)
 }
 
-// The length of these groups' memberships and blocks, if they were one group.
-fn length_as_one(blocks: Blocks, axis: Axis, groups: [Int]) -> Int {
-  grouping = blocks.grouping(axis)
-  size = groups.sum(group => grouping.sizes[group])
-  var length: Int = share_length(size, grouping.group_of.size)
+// The length of the memberships and the blocks' counts, for a group of this size.
+fn overhead(blocks: Blocks, axis: Axis, size: Int) -> Int {
+  share_length(size, blocks.grouping(axis).group_of.size)
+    + blocks.grouping(axis.other).sizes.sum(width => count_length(size * width))
+}
+
+// The length of these groups' cells, if they were one group.
+inline fn cells_as_one(blocks: Blocks, axis: Axis, groups: [Int]) -> Int {
+  size = groups.sum(group => blocks.grouping(axis).sizes[group])
+  var length = 0
   for crossing, width in blocks.grouping(axis.other).sizes {
     filled = groups.sum(group => blocks.filled_at(axis, group, crossing))
-    length += count_length(size * width) + cells_length(filled, size * width)
+    if filled > 0 { length += cells_length(filled, size * width) }
   }
 
   length
