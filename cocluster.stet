@@ -31,6 +31,7 @@ pub type Clustering {
 
 // Groups a table's rows and columns. The same table always gets the same answer.
 pub fn cluster(take table: Table) -> Clustering {
+  claim terminates
   claim identical(result.table(), old table)
   claim result.rows().group_of.size == (old table).row_count
   claim result.columns().group_of.size == (old table).column_count

@@ -2,7 +2,7 @@
 // try costs little even when there are many groups.
 
 import random
-import ./blocks { Blocks }
+import ./blocks { Blocks, total_length }
 import ./groupings { Grouping }
 import ./regrouping { regroup, regroup_once }
 import ./tables { Axis }
@@ -25,7 +25,10 @@ internal fn Strip.of(blocks: Blocks, axis: Axis, group: Int) -> Strip {
 internal fn split_by_counts(blocks: Blocks, strip: Strip) -> Blocks? {
   halves = try cut_in_two(try most_uneven_counts(strip.blocks))
   var trial = strip.blocks.with_grouping(:rows, halves)
-  while regroup_once(edit trial, :rows) {}
+  while regroup_once(edit trial, :rows) {
+    decreases total_length(trial)
+  }
+
   if trial.rows.count() < 2 or trial.length.total() >= strip.blocks.length.total() { return none }
   blocks.with_grouping(
     strip.axis,
