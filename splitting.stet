@@ -40,13 +40,12 @@ internal fn split_by_counts(blocks: Blocks, strip: Strip) -> Blocks? {
 // much they would by chance. Returns none if they vary in no block.
 fn most_uneven_counts(strip: Blocks) -> List<F64>? {
   height = strip.table.row_count
+  by_row = strip.table.lines(:rows)
+  group_of = strip.columns.group_of
   var counts = List.filled(strip.columns.count(), 0), squares = List.filled(counts.size, 0.0)
   for row in 0..height {
     counts.fill(0)
-    for column in strip.table.lines(:rows).filled_in(row) {
-      counts[strip.columns.group_of[column]] += 1
-    }
-
+    for column in by_row.filled_in(row) { counts[group_of[column]] += 1 }
     for group, count in counts { squares[group] += F64(count) * F64(count) }
   }
 
@@ -61,11 +60,7 @@ fn most_uneven_counts(strip: Blocks) -> List<F64>? {
 
   uneven = try chosen
   List.filled_by(height, row => {
-    F64(
-      strip.table.lines(:rows)
-        .filled_in(row)
-        .count(column => strip.columns.group_of[column] == uneven)
-    )
+    F64(by_row.filled_in(row).count(column => group_of[column] == uneven))
   })
 }
 
@@ -99,7 +94,7 @@ fn strongest_pattern(strip: Blocks) -> Pattern? {
   by_row = strip.table.lines(:rows)
   all_rows = List.filled_by(strip.table.row_count, row => Int(row))
 
-  // Most columns miss a narrow strip altogether, so the iterations leave those out.
+  // Most columns miss a narrow strip altogether, so only the last iteration scores those.
   all_columns = List.filled_by(strip.table.column_count, column => Int(column))
   used = all_columns.filter(column => not strip.table.lines(:columns).filled_in(column).is_empty())
 
@@ -116,11 +111,8 @@ fn strongest_pattern(strip: Blocks) -> Pattern? {
       for column in by_row.filled_in(row) { columns[column] += share }
     }
 
-    subtract_group_means(
-      edit columns,
-      strip.columns,
-      if iteration < power_iterations { used } else { all_columns },
-    )
+    needed = if iteration < power_iterations { used[..] } else { all_columns[..] }
+    subtract_group_means(edit columns, strip.columns, needed)
     for row in all_rows {
       rows[row] = by_row.filled_in(row).sum(column => columns[column])
     }
