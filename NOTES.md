@@ -15,3 +15,12 @@
 5. A cell that's reported as surprising really does break its block's pattern, and no cell that's
    left out is more surprising.
 6. The table is the one that I gave: no filled cell is lost, invented or counted twice.
+
+## Other rules that a user would notice
+- Row groups are numbered from the most filled cells to the fewest. Each column group is placed by
+  the row group in which it's densest, and a group of empty columns is last.
+- In a tie, the group with the earlier first member comes first. Within a group, members keep their
+  order.
+- Surprises that tie are listed by row and then by column.
+- A block that's exactly half full has no pattern to break, so it has no surprises.
+- A table may have no rows or no columns, and then has no groups on that side.
