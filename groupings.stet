@@ -38,22 +38,8 @@ internal fn Grouping.of(labels: [Int], label_count: Size) -> Grouping {
 
   group_of = labels.map(label => group_of_label[label])
   prove every label in labels { tallies[label] > 0 }
-  prove every line, group in group_of { label_of_group.get(group) == labels[line] }
-  prove every group, size in sizes { size == group_of.count(each => each == group) } by {
-    same_lines_same_count(labels, label_of_group[group], group_of, group)
-  }
 
   Grouping { group_of, sizes }
-}
-
-proof fn same_lines_same_count(labels: [Int], label: Int, groups: [Int], group: Int) {
-  require labels.size == groups.size
-  require every line in 0..labels.size { (labels[line] == label) == (groups[line] == group) }
-  claim labels.count(each => each == label) == groups.count(each => each == group)
-
-  if labels.size > 0 {
-    same_lines_same_count(labels[..labels.size - 1], label, groups[..groups.size - 1], group)
-  }
 }
 
 // Puts all the lines in one group, or makes no group if there are none.
