@@ -1,5 +1,7 @@
-import ./samples { cut, drawn }
+import ./samples { cut, drawn, plant }
 import ./tables { Table }
+
+type Label = Int where 0 <= it < 3
 
 fn two_blocks() -> Table {
   drawn([
@@ -34,4 +36,54 @@ test "a group that everyone leaves is dropped" {
   var blocks = cut(two_blocks(), [1, 1, 1, 0, 2, 2, 2, 2], [0, 0, 0, 0, 1, 1, 1, 1, 1, 1])
   regroup(edit blocks)
   expect blocks.rows.group_of == [0, 0, 0, 0, 1, 1, 1, 1]
+}
+
+test "a line that fits two groups equally well goes to the larger, which is cheaper to name" {
+  // Both groups are half full, so every row's cells cost a bit each in either.
+  table = drawn(["#.", ".#", "#.", ".#"])
+  lone = each(0, 1)
+  rows = [1 - lone, lone, 1 - lone, 1 - lone]
+  expect cheapest_groups(cut(table, rows, [0, 0]), :rows) == List.filled(4, 1 - lone)
+}
+
+test "in a tie, a line stays where it is" {
+  halves = [0, 1, 1, 0]
+  blocks = cut(drawn(["#...", ".#..", "..#.", "...#"]), halves, [0, 0, 0, 0])
+  expect cheapest_groups(blocks, :rows) == halves
+  expect cheapest_groups(cut(blocks.table, [0, 0, 0, 0], halves), :columns) == halves
+}
+
+// What it would cost to name a row's group, and then to give each of its cells by how common such
+// cells are in that group's block, with half a cell of each kind added.
+fn plain_price(blocks: Blocks, row: Int, group: Int) -> F64 {
+  table = blocks.table
+  members = blocks.rows.members(group)
+  var bits = (F64(table.row_count) / F64(members.size)).log2()
+  for column, column_group in blocks.columns.group_of {
+    columns = blocks.columns.members(column_group)
+    values = members.flat_map(member => columns.map(other => table.has(member, other)))
+    alike = values.count(value => value == table.has(row, column))
+    bits += ((F64(values.size) + 1.0) / (F64(alike) + 0.5)).log2()
+  }
+
+  bits
+}
+
+test "each row goes to a group where a plain count of its bits is lowest, and so does each column" (
+  seed: u8,
+  rows: [Label; 9],
+  columns: [Label; 7],
+) {
+  table = plant(seed, [9], [7], (_, _) => 0.3).table
+  blocks = cut(table, rows.map(label => Int(label)), columns.map(label => Int(label)))
+  labels = cheapest_groups(blocks, :rows)
+  for row, chosen in labels {
+    for group in 0..blocks.rows.count() {
+      expect plain_price(blocks, row, chosen) < plain_price(blocks, row, group) + 1e-9
+    }
+  }
+
+  turned = table.select(:columns, List.filled_by(7, column => Int(column)))
+  expect cheapest_groups(cut(turned, blocks.columns.group_of, blocks.rows.group_of), :columns)
+    == labels
 }

@@ -59,3 +59,30 @@ test "blocks are found beside a more mixed group that can't be split" {
   densities = [[0.5, 0.0, 0.0], [0.0, 0.95, 0.0], [0.0, 0.0, 0.95]]
   expect is_recovered(plant(each(0..3), [100, 12, 12], [100, 12, 12], (r, c) => densities[r][c]))
 }
+
+test "settling moves misplaced rows and columns to their blocks" {
+  planted = plant(each(0..3), [20, 30], [25, 15], (r, c) => diagonal(r, c, 0.9, 0.1))
+  var rows = copy planted.rows, columns = copy planted.columns
+  for line in 0..5 {
+    rows[line] = 1 - rows[line]
+    columns[line] = 1 - columns[line]
+  }
+
+  var blocks = cut(planted.table, rows, columns)
+  settle(edit blocks)
+  expect blocks.rows.group_of == planted.rows and blocks.columns.group_of == planted.columns
+}
+
+test "the search ends where no regrouping, merge or split that it knows would help" (seed: u8) {
+  // Faint blocks leave many lines on the wrong side of an early split.
+  planted = plant(seed, [20, 30, 40], [35, 25, 20], (r, c) => diagonal(r, c, 0.6, 0.15))
+  var blocks = searched(planted.table)
+  length = blocks.length
+  expect blocks.rows.count() > 1 and blocks.columns.count() > 1
+  for axis in Axis.all {
+    expect not regroup_once(edit blocks, axis) and not merge_alike(edit blocks, axis)
+  }
+
+  for (axis, group) in most_mixed_first(blocks) { try_split(edit blocks, axis, group) }
+  expect blocks.length == length
+}
