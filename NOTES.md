@@ -18,7 +18,9 @@
 
 ## Other rules that a user would notice
 - Row groups are numbered from the most filled cells to the fewest. Each column group is placed by
-  the row group in which it's densest, and a group of empty columns is last.
+  the row group in which it's densest, or by the earliest of those if several are equal. Column
+  groups that are placed by the same row group go from the densest to the sparsest, and a group of
+  empty columns is last.
 - In a tie, the group with the earlier first member comes first. Within a group, members keep their
   order.
 - Surprises that tie are listed by row and then by column.
