@@ -35,6 +35,8 @@ pub type Table {
 }
   claim every cell in @cells { is_inside(cell, @row_count, @column_count) }
   claim every i in 1..@cells.size { comes_before(@cells[i - 1], @cells[i]) }
+  claim is_index_of(@by_row, @cells, :rows, @row_count)
+  claim is_index_of(@by_column, @cells, :columns, @column_count)
 
 spec fn is_inside(cell: Cell, row_count: Int, column_count: Int) -> Bool {
   0 <= cell.row < row_count and 0 <= cell.column < column_count
@@ -42,6 +44,31 @@ spec fn is_inside(cell: Cell, row_count: Int, column_count: Int) -> Bool {
 
 spec fn comes_before(a: Cell, b: Cell) -> Bool {
   a.row < b.row or (a.row == b.row and a.column < b.column)
+}
+
+// Each line's part of the index lists just that line's filled cells, in order.
+spec fn is_index_of(lines: Lines, cells: [Cell], axis: Axis, line_count: Int) -> Bool {
+  opaque
+  lines.starts.size == line_count + 1 and every line in 0..line_count {
+    lists(
+      lines.positions,
+      lines.starts[line],
+      lines.starts[line + 1],
+      positions_in(cells, axis, line),
+    )
+  }
+}
+
+spec fn lists(positions: [u32], start: Int, end: Int, expected: [Int]) -> Bool {
+  0 <= start
+    and end == start + expected.size
+    and end <= positions.size
+    and every at in start..end { positions[at] == expected[at - start] }
+}
+
+// Where a line's filled cells are along it.
+spec fn positions_in(cells: [Cell], axis: Axis, line: Int) -> [Int] {
+  cells.filter(cell => cell.along(axis) == line).map(cell => cell.along(axis.other))
 }
 
 // Makes a table from its filled cells. They can be in any order, and one that's repeated counts
@@ -79,12 +106,29 @@ pub fn Table.new(row_count: Int, column_count: Int, filled: [Cell]) -> Table fai
 
 // Says whether a cell is filled. One that's outside the table isn't.
 pub fn Table.has(self, row: Int, column: Int) -> Bool {
+  claim never panics
+  claim result == @cells.has(Cell { row, column })
+
   if not (0 <= row < @row_count) { return false }
   columns = @by_row.filled_in(row)
+  proof positions_rise(@cells, :rows, row)
+  proof positions_are_cells(@cells, :rows, row)
+  spec expected = positions_in(@cells, :rows, row)
+  prove columns.size == expected.size and every at, each in expected { columns[at] == each }
+  prove columns.is_partitioned(each => each < column)
+  prove if @cells.has(Cell { row, column }) { expected.has(column) }
   columns.get(columns.partition_point(each => each < column)) is some(found) and found == column
 }
 
+fn Table.line_count(self, axis: Axis) -> Side {
+  if axis is :rows { @row_count } else { @column_count }
+}
+
 internal fn Table.lines(self, axis: Axis) -> read Lines {
+  claim every line in 0..@line_count(axis) {
+    result.filled_in(line).map(position => Int(position)) == positions_in(@cells, axis, line)
+  }
+
   match axis {
     :rows => @by_row
     :columns => @by_column
@@ -96,18 +140,86 @@ internal fn Table.lines(self, axis: Axis) -> read Lines {
 internal type Lines { starts: List<Int>, positions: List<u32> }
 
 fn Lines.of(cells: [Cell], axis: Axis, line_count: Side) -> Lines {
-  var starts = List.filled(line_count + 1, 0)
-  for cell in cells { starts[cell.along(axis) + 1] += 1 }
-  for line in 0..line_count { starts[line + 1] += starts[line] }
+  proved require every cell in cells { 0 <= cell.along(axis) < line_count }
+  claim is_index_of(result, cells, axis, line_count)
+
+  starts = line_starts(cells, axis, line_count)
+  prove every line in 0..line_count {
+    starts[line + 1] == starts[line] + cells.count(cell => cell.along(axis) == line)
+  } by {
+    one_more_line(cells, axis, line)
+  }
+
+  prove every a, start in starts {
+    every b in a..starts.size { start <= starts[b] }
+  }
 
   var next = copy starts, positions = List.filled(cells.size, u32(0))
-  for cell in cells {
+  for at, cell in cells {
+    invariant next.size == line_count + 1 and positions.size == cells.size
+    invariant every each in 0..line_count {
+      next[each] == starts[each] + cells[..at].count(other => other.along(axis) == each)
+    }
+
+    invariant every each in 0..line_count { next[each] <= starts[each + 1] }
+    invariant every each in 0..line_count {
+      lists(positions, starts[each], next[each], positions_in(cells[..at], axis, each))
+    }
+
     line = cell.along(axis)
+    prove cells[..at].count(other => other.along(axis) == line)
+      < cells.count(other => other.along(axis) == line)
+    prove next[line] < starts[line + 1]
+    prove every each in 0..line_count {
+      positions_in(cells[..at + 1], axis, each)
+        == if each == line {
+          positions_in(cells[..at], axis, each) + [cell.along(axis.other)]
+        } else {
+          positions_in(cells[..at], axis, each)
+        }
+    }
+
+    prove every each in 0..line_count {
+      each == line or next[line] < starts[each] or next[line] >= next[each]
+    }
+
     positions[next[line]] = u32(cell.along(axis.other))
     next[line] += 1
   }
 
   Lines { starts, positions }
+}
+
+// Returns where each line's part of the index starts, and then where the last one ends.
+fn line_starts(cells: [Cell], axis: Axis, line_count: Side) -> List<Int> {
+  proved require every cell in cells { 0 <= cell.along(axis) < line_count }
+  claim result.size == line_count + 1
+  claim every line, start in result { start == cells.count(cell => cell.along(axis) < line) }
+
+  var starts = List.filled(line_count + 1, 0)
+  for at, cell in cells {
+    invariant starts.size == line_count + 1
+    invariant every line, count in starts {
+      count == cells[..at].count(each => each.along(axis) == line - 1)
+    }
+
+    starts[cell.along(axis) + 1] += 1
+  }
+
+  for line in 0..line_count {
+    invariant starts.size == line_count + 1
+    invariant every done in 0..=line {
+      starts[done] == cells.count(cell => cell.along(axis) < done)
+    }
+
+    invariant every left in line + 1..=line_count {
+      starts[left] == cells.count(cell => cell.along(axis) == left - 1)
+    }
+
+    starts[line + 1] += starts[line]
+  }
+
+  starts
 }
 
 // Returns the positions of a line's filled cells, in rising order.
@@ -129,6 +241,37 @@ internal fn Table.select(self, axis: Axis, lines: [Int]) -> Table {
     for column in @lines(axis).filled_in(line) { cells.push(Cell { row, column }) }
   }
 
-  width = if axis is :rows { @column_count } else { @row_count }
-  Table.new(lines.size, width, cells) catch e { panic("part of a table is a table, but {e}") }
+  Table.new(lines.size, @line_count(axis.other), cells) catch e {
+    panic("part of a table is a table, but {e}")
+  }
+}
+
+proof fn one_more_line(cells: [Cell], axis: Axis, line: Int) {
+  claim cells.count(cell => cell.along(axis) < line + 1)
+    == cells.count(cell => cell.along(axis) < line) + cells.count(cell => cell.along(axis) == line)
+}
+
+proof fn positions_rise(cells: [Cell], axis: Axis, line: Int) {
+  require every i in 1..cells.size { comes_before(cells[i - 1], cells[i]) }
+
+  spec positions = positions_in(cells, axis, line)
+  claim every j in 0..positions.size {
+    every i in 0..j { positions[i] < positions[j] }
+  }
+
+  prove every j in 0..cells.size {
+    every i in 0..j { comes_before(cells[i], cells[j]) }
+  }
+}
+
+proof fn positions_are_cells(cells: [Cell], axis: Axis, line: Int) {
+  claim every cell in cells {
+    if cell.along(axis) == line { positions_in(cells, axis, line).has(cell.along(axis.other)) }
+  }
+
+  claim every position in positions_in(cells, axis, line) {
+    any cell in cells {
+      cell.along(axis) == line and cell.along(axis.other) == position
+    }
+  }
 }
