@@ -236,9 +236,31 @@ fn Cell.along(self, axis: Axis) -> Int {
 
 // Makes a table whose rows are some of this one's lines, in the order given.
 internal fn Table.select(self, axis: Axis, lines: [Int]) -> Table {
+  claim result.row_count == lines.size and result.column_count == @line_count(axis.other)
+  claim every cell in result.cells { positions_in(@cells, axis, lines[cell.row]).has(cell.column) }
+  claim every row, line in lines {
+    every column in positions_in(@cells, axis, line) { result.cells.has(Cell { row, column }) }
+  }
+
   var cells = List<Cell>()
   for row, line in lines {
-    for column in @lines(axis).filled_in(line) { cells.push(Cell { row, column }) }
+    invariant every cell in cells {
+      0 <= cell.row < row and positions_in(@cells, axis, lines[cell.row]).has(cell.column)
+    }
+
+    invariant every done in 0..row {
+      every column in positions_in(@cells, axis, lines[done]) {
+        cells.has(Cell { row: done, column })
+      }
+    }
+
+    spec before = cells
+    for at, column in @lines(axis).filled_in(line) {
+      invariant cells
+        == before + positions_in(@cells, axis, line)[..at].map(each => Cell { row, column: each })
+
+      cells.push(Cell { row, column })
+    }
   }
 
   Table.new(lines.size, @line_count(axis.other), cells) catch e {
