@@ -15,6 +15,9 @@ pub type Grouping {
 internal fn Grouping.of(labels: [Int], label_count: Size) -> Grouping {
   require every label in labels { 0 <= label < label_count }
   claim result.group_of.size == labels.size
+  claim if every label in 0..label_count { labels.has(label) } {
+    result.group_of == labels and result.sizes.size == label_count
+  }
 
   tallies = tally(labels, label_count)
   var sizes = List<Int>(), group_of_label = List<Int>()
@@ -27,6 +30,10 @@ internal fn Grouping.of(labels: [Int], label_count: Size) -> Grouping {
 
     invariant every group, label in label_of_group {
       group_of_label.get(label) == group and sizes[group] == tallies[label] and sizes[group] > 0
+    }
+
+    invariant if every each in tallies { each > 0 } {
+      sizes.size == at and every label, group in group_of_label { group == label }
     }
 
     group_of_label.push(sizes.size)
