@@ -1,7 +1,10 @@
 // Numbers the groups in the order to show them, so that the dense blocks run down the diagonal.
 
-import ./blocks { Blocks }
+part proofs/arranging
+
+import ./blocks { Blocks, layout_of }
 import ./groupings { Grouping }
+import ./lengths { renumbering_keeps_length }
 
 // Returns the same groups, renumbered. Row groups with more filled cells come first, and each
 // column group follows the row group in which it's densest. In a tie, the earlier first member
@@ -10,16 +13,31 @@ internal fn arrange(blocks: Blocks) -> Blocks {
   claim identical(result.table, blocks.table)
   claim have_same_groups(result.rows, blocks.rows)
     and have_same_groups(result.columns, blocks.columns)
+  claim result.length == blocks.length
 
   row_order = groups_of(blocks.rows).sorted_by(group => -blocks.filled[group].sum())
   column_order =
     groups_of(blocks.columns).sorted_by(group => column_place(blocks, row_order, group))
-  Blocks.of(blocks.table, renumber(blocks.rows, row_order), renumber(blocks.columns, column_order))
+  arranged = Blocks.of(
+    blocks.table,
+    renumber(blocks.rows, row_order),
+    renumber(blocks.columns, column_order),
+  )
+  proof same_length(arranged, blocks, row_order, column_order)
+  arranged
 }
 
 // The order lists each group once.
 spec fn is_order_of(order: [Int], grouping: Grouping) -> Bool {
   is_permutation(order, range_list(0, grouping.sizes.size))
+}
+
+// `after` is `before`, with each group numbered by its place in the order.
+spec fn is_in_order(after: Grouping, before: Grouping, order: [Int]) -> Bool {
+  is_order_of(order, before)
+    and after.sizes == order.map(group => before.sizes.get(group) else 0)
+    and after.group_of.size == before.group_of.size
+    and every line, number in after.group_of { order.get(number) == before.group_of[line] }
 }
 
 // Two lines are together in one grouping just if they're together in the other.
@@ -58,8 +76,7 @@ fn column_place(blocks: Blocks, row_order: [Int], column_group: Int) -> (Int, F6
 
 fn renumber(grouping: Grouping, order: [Int]) -> Grouping {
   proved require is_order_of(order, grouping)
-  claim result.sizes == order.map(group => grouping.sizes[group])
-  claim result.group_of.map(number => order[number]) == grouping.group_of
+  claim is_in_order(result, grouping, order)
   claim have_same_groups(result, grouping)
 
   prove order.size == grouping.sizes.size and order.all_distinct(group => group)
@@ -80,23 +97,4 @@ fn renumber(grouping: Grouping, order: [Int]) -> Grouping {
 
   prove every number in 0..order.size { labels.has(number) }
   Grouping.of(labels, order.size)
-}
-
-proof fn lists_each_once(groups: [Int], count: Int) {
-  require count >= 0, groups.all_distinct(group => group)
-  require every group in groups { 0 <= group < count }
-  require every group in 0..count { groups.has(group) }
-  claim is_permutation(groups, range_list(0, count))
-
-  spec all = range_list(0, count)
-  prove every group in groups { all[group] == group and all.has(group) }
-  prove every group in groups + all { groups.count_of(group) == all.count_of(group) } by {
-    counted_once(groups, group)
-    counted_once(all, group)
-  }
-}
-
-proof fn counted_once(items: [Int], item: Int) {
-  require items.all_distinct(each => each)
-  claim items.count_of(item) == Int(items.has(item))
 }

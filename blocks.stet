@@ -4,7 +4,7 @@
 // here, from the table itself.
 
 import ./groupings { Grouping }
-import ./lengths { Length }
+import ./lengths { Layout, Length, is_measure_of }
 import ./tables { Axis, Cell, Table }
 
 // Where one row group meets one column group. Its area is its number of cells.
@@ -29,6 +29,11 @@ internal type Blocks {
   claim are_counts_of(@filled, @table.cells, @rows.group_of, @columns.group_of)
   claim @filled.sum(counts => counts.sum()) == @table.cells.size
   claim @length == Length.of(@rows.sizes, @columns.sizes, @filled)
+  claim is_measure_of(@length, layout_of(@rows, @columns, @filled))
+
+internal spec fn layout_of(rows: Grouping, columns: Grouping, filled: [List<Int>]) -> Layout {
+  Layout { row_sizes: rows.sizes, column_sizes: columns.sizes, filled }
+}
 
 spec fn covers(rows: Grouping, columns: Grouping, table: Table) -> Bool {
   rows.group_of.size == table.row_count and columns.group_of.size == table.column_count

@@ -35,6 +35,7 @@ pub fn cluster(take table: Table) -> Clustering {
   claim identical(result.table(), old table)
   claim result.rows().group_of.size == (old table).row_count
   claim result.columns().group_of.size == (old table).column_count
+  claim result.length().total() <= result.ungrouped_length.total()
 
   var found = Blocks.whole(Frozen.of(table))
   ungrouped_length = found.length

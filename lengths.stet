@@ -1,5 +1,7 @@
 // How many bits it takes to describe a table by its blocks. README.md gives the formulas.
 
+part proofs/lengths
+
 // Lengths are whole millionths of a bit, and each term is rounded by itself. With floats, a sum
 // would depend on its order, and renumbering the groups could pass for an improvement.
 internal type Microbits = Int where it >= 0
@@ -16,9 +18,20 @@ pub type Length {
 
 // Measures a table whose groups have these sizes, and whose blocks have these many filled cells.
 internal fn Length.of(row_sizes: [Int], column_sizes: [Int], filled: [List<Int>]) -> Length {
+  spec layout = Layout { row_sizes, column_sizes, filled }
+  claim is_measure_of(result, layout)
+
   var counts = 0, cells = 0
   for row_group, height in row_sizes {
+    invariant counts == first_rows(layout, :counts, row_group)
+    invariant cells == first_rows(layout, :cells, row_group)
+
+    spec counts_before = counts
+    spec cells_before = cells
     for column_group, width in column_sizes {
+      invariant counts == counts_before + first_blocks(layout, :counts, row_group, column_group)
+      invariant cells == cells_before + first_blocks(layout, :cells, row_group, column_group)
+
       counts += count_length(height * width)
       cells += cells_length(filled[row_group][column_group], height * width)
     }
@@ -42,6 +55,8 @@ pub fn Length.count_bits(self) -> F64 { to_bits(@counts) }
 pub fn Length.cell_bits(self) -> F64 { to_bits(@cells) }
 
 fn grouping_length(sizes: [Int]) -> Microbits {
+  claim result == grouping_terms(sizes)
+
   if sizes.is_empty() { return 0 }
   line_count = sizes.sum()
   sizes_length(sizes.size, line_count) + sizes.sum(size => share_length(size, line_count))
