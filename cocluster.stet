@@ -35,7 +35,18 @@ pub fn cluster(take table: Table) -> Clustering {
   claim identical(result.table(), old table)
   claim result.rows().group_of.size == (old table).row_count
   claim result.columns().group_of.size == (old table).column_count
+
+  // Groups are only returned if they pay for themselves.
   claim result.length().total() <= result.ungrouped_length.total()
+  claim if result.rows().count() > 1 or result.columns().count() > 1 {
+    result.length().total() < result.ungrouped_length.total()
+  }
+
+  // What they're compared with is the whole table as one block.
+  claim if (old table).row_count > 0 and (old table).column_count > 0 {
+    result.ungrouped_length
+      == Length.of([(old table).row_count], [(old table).column_count], [[(old table).cells.size]])
+  }
 
   var found = Blocks.whole(Frozen.of(table))
   ungrouped_length = found.length
@@ -50,7 +61,11 @@ pub fn Clustering.rows(self) -> read Grouping { @found.rows }
 pub fn Clustering.columns(self) -> read Grouping { @found.columns }
 
 // The length of the table's description with these groups.
-pub fn Clustering.length(self) -> Length { @found.length }
+pub fn Clustering.length(self) -> Length {
+  claim result == Length.of(@rows().sizes, @columns().sizes, @found.filled)
+
+  @found.length
+}
 
 pub fn Clustering.block(self, row_group: Int, column_group: Int) -> Block {
   require 0 <= row_group < @rows().count(), 0 <= column_group < @columns().count()

@@ -51,6 +51,9 @@ internal fn Grouping.of(labels: [Int], label_count: Size) -> Grouping {
 
 // Puts all the lines in one group, or makes no group if there are none.
 internal fn Grouping.whole(line_count: Size) -> Grouping {
+  claim result.group_of.size == line_count
+  claim result.sizes == if line_count == 0 { [] } else { [line_count] }
+
   Grouping.of(List.filled(line_count, 0), 1)
 }
 

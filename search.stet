@@ -9,16 +9,18 @@ import ./tables { Axis }
 
 // Splits, regroups and merges until no split that's tried shortens the description.
 internal fn shorten(edit blocks: Blocks) {
-  claim total_length(blocks) <= total_length(old blocks)
+  claim total_length(blocks) < total_length(old blocks) or identical(blocks, old blocks)
   claim identical(blocks.table, old blocks.table)
 
   loop {
+    invariant total_length(blocks) < total_length(old blocks) or identical(blocks, old blocks)
     decreases total_length(blocks)
 
     // Regrouping reads the whole table several times, so it waits until each group has had its try.
     before = blocks.length.total()
     for (axis, group) in most_mixed_first(blocks) {
       invariant total_length(blocks) <= before
+      invariant total_length(blocks) < total_length(old blocks) or identical(blocks, old blocks)
 
       try_split(edit blocks, axis, group)
     }
