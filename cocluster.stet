@@ -10,7 +10,7 @@ import ./blocks { Blocks }
 import ./groupings
 import ./lengths
 import ./search { shorten }
-import ./surprises { most_surprising }
+import ./surprises { is_true_of, most_surprising }
 import ./tables
 
 pub type Table = tables.Table
@@ -80,4 +80,9 @@ pub fn Clustering.block(self, row_group: Int, column_group: Int) -> Block {
 
 // Returns up to `limit` of the cells that break their block's pattern, with the most surprising
 // first. Ties go by row and then by column.
-pub fn Clustering.surprises(self, limit: Size) -> List<Surprise> { most_surprising(@found, limit) }
+pub fn Clustering.surprises(self, limit: Size) -> List<Surprise> {
+  // Each really does break its block's pattern.
+  claim every surprise in result { is_true_of(@found, surprise) }
+
+  most_surprising(@found, limit)
+}

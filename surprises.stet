@@ -13,13 +13,50 @@ pub data Surprise {
 
 // Returns up to `limit` surprises, with the most surprising first, and ties by row and then column.
 internal fn most_surprising(blocks: Blocks, limit: Size) -> List<Surprise> {
+  claim every surprise in result { is_true_of(blocks, surprise) }
+
   var surprises = stray_cells(blocks) + holes(blocks)
   surprises.sort_by(each => (-each.bits, each.cell.row, each.cell.column))
   surprises.truncate(limit)
   surprises
 }
 
+// The cell is in the table, and fewer than half of its block's cells are like it.
+spec fn breaks_pattern(blocks: Blocks, cell: Cell) -> Bool {
+  0 <= cell.row < blocks.table.row_count
+    and 0 <= cell.column < blocks.table.column_count
+    and 2 * cells_like(blocks, cell) < area_around(blocks, cell)
+}
+
+// How many cells of its block are filled, if this one is, or else how many are empty.
+spec fn cells_like(blocks: Blocks, cell: Cell) -> Int {
+  row_group = blocks.rows.group_of.get(cell.row) else return 0
+  column_group = blocks.columns.group_of.get(cell.column) else return 0
+  filled = blocks.filled[row_group][column_group]
+  if blocks.table.cells.has(cell) { filled } else { area_around(blocks, cell) - filled }
+}
+
+// The area of a cell's block.
+spec fn area_around(blocks: Blocks, cell: Cell) -> Int {
+  row_group = blocks.rows.group_of.get(cell.row) else return 0
+  column_group = blocks.columns.group_of.get(cell.column) else return 0
+  blocks.rows.sizes[row_group] * blocks.columns.sizes[column_group]
+}
+
+// The cell breaks its block's pattern, and the surprise says rightly how, and how rare that is.
+internal spec fn is_true_of(blocks: Blocks, surprise: Surprise) -> Bool {
+  breaks_pattern(blocks, surprise.cell)
+    and surprise.is_filled == blocks.table.cells.has(surprise.cell)
+    and identical(surprise.bits, bits_of(blocks, surprise.cell))
+}
+
+spec fn bits_of(blocks: Blocks, cell: Cell) -> F64 {
+  (F64(area_around(blocks, cell)) / F64(cells_like(blocks, cell))).log2()
+}
+
 fn stray_cells(blocks: Blocks) -> List<Surprise> {
+  claim every surprise in result { is_true_of(blocks, surprise) and surprise.is_filled }
+
   blocks.table.cells.filter_map(cell => {
     block = blocks.block(blocks.rows.group_of[cell.row], blocks.columns.group_of[cell.column])
     if block.filled >= block.empty() { return none }
@@ -29,6 +66,8 @@ fn stray_cells(blocks: Blocks) -> List<Surprise> {
 
 // This visits every cell of the mostly full blocks, which is under twice the table's filled cells.
 fn holes(blocks: Blocks) -> List<Surprise> {
+  claim every surprise in result { is_true_of(blocks, surprise) and not surprise.is_filled }
+
   columns_of = List.filled_by(blocks.columns.count(), group => blocks.columns.members(group))
   var holes = List<Surprise>()
   for row, row_group in blocks.rows.group_of {
