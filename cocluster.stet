@@ -10,7 +10,7 @@ import ./blocks { Blocks }
 import ./groupings
 import ./lengths
 import ./search { shorten }
-import ./surprises { is_true_of, most_surprising }
+import ./surprises { has_the_top, is_ranked, is_true_of, most_surprising }
 import ./tables
 
 pub type Table = tables.Table
@@ -83,6 +83,10 @@ pub fn Clustering.block(self, row_group: Int, column_group: Int) -> Block {
 pub fn Clustering.surprises(self, limit: Size) -> List<Surprise> {
   // Each really does break its block's pattern.
   claim every surprise in result { is_true_of(@found, surprise) }
+
+  // A cell that does is only left out of a full list, in which none is less surprising.
+  claim result.size <= limit and has_the_top(@found, result, limit)
+  claim is_ranked(result)
 
   most_surprising(@found, limit)
 }

@@ -14,9 +14,21 @@ pub data Surprise {
 // Returns up to `limit` surprises, with the most surprising first, and ties by row and then column.
 internal fn most_surprising(blocks: Blocks, limit: Size) -> List<Surprise> {
   claim every surprise in result { is_true_of(blocks, surprise) }
+  claim result.size <= limit and has_the_top(blocks, result, limit)
+  claim is_ranked(result)
 
   var surprises = stray_cells(blocks) + holes(blocks)
+  prove every cell: Cell {
+    if breaks_pattern(blocks, cell) { lists(surprises, cell) }
+  }
+
   surprises.sort_by(each => (-each.bits, each.cell.row, each.cell.column))
+  prove every surprise in surprises { is_true_of(blocks, surprise) }
+  prove every cell: Cell {
+    if breaks_pattern(blocks, cell) { lists(surprises, cell) }
+  }
+
+  prove is_ranked(surprises)
   surprises.truncate(limit)
   surprises
 }
@@ -54,8 +66,38 @@ spec fn bits_of(blocks: Blocks, cell: Cell) -> F64 {
   (F64(area_around(blocks, cell)) / F64(cells_like(blocks, cell))).log2()
 }
 
+// A cell that breaks its block's pattern is only left out of a full list, after all that are in it.
+internal spec fn has_the_top(blocks: Blocks, surprises: [Surprise], limit: Int) -> Bool {
+  every cell: Cell {
+    if breaks_pattern(blocks, cell) and not lists(surprises, cell) {
+      surprises.size == limit
+        and every listed in surprises { may_precede(listed, cell, bits_of(blocks, cell)) }
+    }
+  }
+}
+
+internal spec fn is_ranked(surprises: [Surprise]) -> Bool {
+  every at, later in surprises {
+    every earlier in surprises[..at] { may_precede(earlier, later.cell, later.bits) }
+  }
+}
+
+// The cell isn't more surprising than this one, and if they tie, it's no earlier in the table.
+spec fn may_precede(surprise: Surprise, cell: Cell, bits: F64) -> Bool {
+  not (bits > surprise.bits)
+    and (bits != surprise.bits
+      or (surprise.cell.row, surprise.cell.column) <= (cell.row, cell.column))
+}
+
+spec fn lists(surprises: [Surprise], cell: Cell) -> Bool {
+  any surprise in surprises { surprise.cell == cell }
+}
+
 fn stray_cells(blocks: Blocks) -> List<Surprise> {
   claim every surprise in result { is_true_of(blocks, surprise) and surprise.is_filled }
+  claim every cell in blocks.table.cells {
+    if breaks_pattern(blocks, cell) { lists(result, cell) }
+  }
 
   blocks.table.cells.filter_map(cell => {
     block = blocks.block(blocks.rows.group_of[cell.row], blocks.columns.group_of[cell.column])
@@ -64,17 +106,46 @@ fn stray_cells(blocks: Blocks) -> List<Surprise> {
   })
 }
 
+spec fn is_hole(blocks: Blocks, cell: Cell) -> Bool {
+  breaks_pattern(blocks, cell) and not blocks.table.cells.has(cell)
+}
+
 // This visits every cell of the mostly full blocks, which is under twice the table's filled cells.
 fn holes(blocks: Blocks) -> List<Surprise> {
   claim every surprise in result { is_true_of(blocks, surprise) and not surprise.is_filled }
+  claim every cell: Cell {
+    if is_hole(blocks, cell) { lists(result, cell) }
+  }
 
   columns_of = List.filled_by(blocks.columns.count(), group => blocks.columns.members(group))
   var holes = List<Surprise>()
   for row, row_group in blocks.rows.group_of {
+    invariant every cell: Cell {
+      if is_hole(blocks, cell) and cell.row < row { lists(holes, cell) }
+    }
+
     for column_group, columns in columns_of {
+      invariant every cell: Cell {
+        if is_hole(blocks, cell)
+            and (cell.row < row
+              or (cell.row == row and blocks.columns.group_of[cell.column] < column_group)) {
+          lists(holes, cell)
+        }
+      }
+
       block = blocks.block(row_group, column_group)
       if block.filled <= block.empty() { continue }
-      for column in columns {
+      for at, column in columns {
+        invariant every cell: Cell {
+          if is_hole(blocks, cell)
+              and (cell.row < row
+                or (cell.row == row
+                  and (blocks.columns.group_of[cell.column] < column_group
+                    or columns[..at].has(cell.column)))) {
+            lists(holes, cell)
+          }
+        }
+
         if blocks.table.has(row, column) { continue }
         bits = rarity(block.empty(), block.area)
         holes.push(Surprise { cell: Cell { row, column }, is_filled: false, bits })
