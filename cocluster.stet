@@ -86,7 +86,7 @@ pub fn Clustering.surprises(self, limit: Size) -> List<Surprise> {
 
   // A cell that does is only left out of a full list, in which none is less surprising.
   claim result.size <= limit and has_the_top(@found, result, limit)
-  claim is_ranked(result)
+  claim is_ranked(result) and result.all_distinct(surprise => surprise.cell)
 
   most_surprising(@found, limit)
 }

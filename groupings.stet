@@ -78,6 +78,10 @@ pub fn Grouping.members(self, group: Int) -> List<Int> {
     if each == group { result.has(line) }
   }
 
+  claim every j in 0..result.size {
+    every i in 0..j { result[i] < result[j] }
+  }
+
   var members = List<Int>()
   for line, each in @group_of {
     if each == group { members.push(line) }
@@ -91,6 +95,9 @@ pub fn Grouping.members(self, group: Int) -> List<Int> {
 pub fn Grouping.display_order(self) -> List<Int> {
   claim is_permutation(result, range_list(0, @group_of.size))
   claim every i in 1..result.size { @group_of[result[i - 1]] <= @group_of[result[i]] }
+  claim every i in 1..result.size {
+    if @group_of[result[i - 1]] == @group_of[result[i]] { result[i - 1] < result[i] }
+  }
 
   var order = List.filled_by(@group_of.size, line => Int(line))
   order.sort_by_int(line => @group_of[line])

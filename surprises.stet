@@ -15,13 +15,14 @@ pub data Surprise {
 internal fn most_surprising(blocks: Blocks, limit: Size) -> List<Surprise> {
   claim every surprise in result { is_true_of(blocks, surprise) }
   claim result.size <= limit and has_the_top(blocks, result, limit)
-  claim is_ranked(result)
+  claim is_ranked(result) and result.all_distinct(surprise => surprise.cell)
 
   var surprises = stray_cells(blocks) + holes(blocks)
   prove every cell: Cell {
     if breaks_pattern(blocks, cell) { lists(surprises, cell) }
   }
 
+  prove surprises.all_distinct(surprise => surprise.cell)
   surprises.sort_by(each => (-each.bits, each.cell.row, each.cell.column))
   prove every surprise in surprises { is_true_of(blocks, surprise) }
   prove every cell: Cell {
@@ -95,15 +96,27 @@ spec fn lists(surprises: [Surprise], cell: Cell) -> Bool {
 
 fn stray_cells(blocks: Blocks) -> List<Surprise> {
   claim every surprise in result { is_true_of(blocks, surprise) and surprise.is_filled }
+  claim result.all_distinct(surprise => surprise.cell)
   claim every cell in blocks.table.cells {
     if breaks_pattern(blocks, cell) { lists(result, cell) }
   }
 
-  blocks.table.cells.filter_map(cell => {
+  prove blocks.table.cells.all_distinct(cell => cell)
+  var strays = List<Surprise>()
+  for at, cell in blocks.table.cells {
+    invariant strays.all_distinct(stray => stray.cell)
+    invariant every stray in strays { is_true_of(blocks, stray) and stray.is_filled }
+    invariant every stray in strays { blocks.table.cells[..at].has(stray.cell) }
+    invariant every done in blocks.table.cells[..at] {
+      if breaks_pattern(blocks, done) { lists(strays, done) }
+    }
+
     block = blocks.block(blocks.rows.group_of[cell.row], blocks.columns.group_of[cell.column])
-    if block.filled >= block.empty() { return none }
-    Surprise { cell, is_filled: true, bits: rarity(block.filled, block.area) }
-  })
+    if block.filled >= block.empty() { continue }
+    strays.push(Surprise { cell, is_filled: true, bits: rarity(block.filled, block.area) })
+  }
+
+  strays
 }
 
 spec fn is_hole(blocks: Blocks, cell: Cell) -> Bool {
@@ -113,6 +126,7 @@ spec fn is_hole(blocks: Blocks, cell: Cell) -> Bool {
 // This visits every cell of the mostly full blocks, which is under twice the table's filled cells.
 fn holes(blocks: Blocks) -> List<Surprise> {
   claim every surprise in result { is_true_of(blocks, surprise) and not surprise.is_filled }
+  claim result.all_distinct(surprise => surprise.cell)
   claim every cell: Cell {
     if is_hole(blocks, cell) { lists(result, cell) }
   }
@@ -120,31 +134,15 @@ fn holes(blocks: Blocks) -> List<Surprise> {
   columns_of = List.filled_by(blocks.columns.count(), group => blocks.columns.members(group))
   var holes = List<Surprise>()
   for row, row_group in blocks.rows.group_of {
-    invariant every cell: Cell {
-      if is_hole(blocks, cell) and cell.row < row { lists(holes, cell) }
-    }
+    invariant are_holes_before(blocks, holes, row, 0, [])
 
     for column_group, columns in columns_of {
-      invariant every cell: Cell {
-        if is_hole(blocks, cell)
-            and (cell.row < row
-              or (cell.row == row and blocks.columns.group_of[cell.column] < column_group)) {
-          lists(holes, cell)
-        }
-      }
+      invariant are_holes_before(blocks, holes, row, column_group, [])
 
       block = blocks.block(row_group, column_group)
       if block.filled <= block.empty() { continue }
       for at, column in columns {
-        invariant every cell: Cell {
-          if is_hole(blocks, cell)
-              and (cell.row < row
-                or (cell.row == row
-                  and (blocks.columns.group_of[cell.column] < column_group
-                    or columns[..at].has(cell.column)))) {
-            lists(holes, cell)
-          }
-        }
+        invariant are_holes_before(blocks, holes, row, column_group, columns[..at])
 
         if blocks.table.has(row, column) { continue }
         bits = rarity(block.empty(), block.area)
@@ -154,6 +152,31 @@ fn holes(blocks: Blocks) -> List<Surprise> {
   }
 
   holes
+}
+
+// The list has just the holes that have been passed, once each.
+spec fn are_holes_before(
+  blocks: Blocks,
+  holes: [Surprise],
+  row: Int,
+  group: Int,
+  done: [Int],
+) -> Bool {
+  holes.all_distinct(hole => hole.cell)
+    and every hole in holes {
+      is_true_of(blocks, hole)
+        and not hole.is_filled
+        and is_passed(blocks, hole.cell, row, group, done)
+    }
+    and every cell: Cell {
+      if is_hole(blocks, cell) and is_passed(blocks, cell, row, group, done) { lists(holes, cell) }
+    }
+}
+
+// The cell is in an earlier row, or an earlier column group of this row, or a column that's done.
+spec fn is_passed(blocks: Blocks, cell: Cell, row: Int, group: Int, done: [Int]) -> Bool {
+  cell_group = blocks.columns.group_of.get(cell.column) else return false
+  cell.row < row or (cell.row == row and (cell_group < group or done.has(cell.column)))
 }
 
 fn rarity(alike: Int, area: Int) -> F64 { (F64(area) / F64(alike)).log2() }
