@@ -8,6 +8,7 @@ import ./tables { Axis }
 internal fn regroup(edit blocks: Blocks) {
   claim total_length(blocks) <= total_length(old blocks)
   claim identical(blocks.table, old blocks.table)
+  claim is_regrouped(blocks)
 
   loop {
     decreases total_length(blocks)
@@ -20,11 +21,35 @@ internal fn regroup(edit blocks: Blocks) {
 
 // Regroups one axis, and says whether that shortened the description. If not, nothing changes.
 internal fn regroup_once(edit blocks: Blocks, axis: Axis) -> Bool {
+  claim result == regrouping_helps(old blocks, axis)
+  claim if result {
+    total_length(blocks) < total_length(old blocks)
+  } else {
+    identical(blocks, old blocks)
+  }
+
+  claim identical(blocks.table, old blocks.table)
+
+  candidate = regrouped(blocks, axis) else return false
+  blocks.keep_if_shorter(candidate)
+}
+
+// Regrouping again wouldn't shorten the description, on either axis.
+internal spec fn is_regrouped(blocks: Blocks) -> Bool {
+  not regrouping_helps(blocks, :rows) and not regrouping_helps(blocks, :columns)
+}
+
+internal spec fn regrouping_helps(blocks: Blocks, axis: Axis) -> Bool {
+  regrouped(blocks, axis) is some(candidate) and total_length(candidate) < total_length(blocks)
+}
+
+// Moves each line of one axis to its cheapest group. Returns none if they're all there already.
+fn regrouped(blocks: Blocks, axis: Axis) -> Blocks? {
   grouping = blocks.grouping(axis)
-  if grouping.count() < 2 { return false }
+  if grouping.count() < 2 { return none }
   labels = cheapest_groups(blocks, axis)
-  if labels == grouping.group_of { return false }
-  blocks.keep_if_shorter(blocks.with_grouping(axis, Grouping.of(labels, grouping.count())))
+  if labels == grouping.group_of { return none }
+  blocks.with_grouping(axis, Grouping.of(labels, grouping.count()))
 }
 
 // What a line would cost in each group, in bits, at the blocks' present densities.

@@ -3,7 +3,7 @@
 import ./blocks { Blocks, total_length }
 import ./lengths { cells_length }
 import ./merging { merge_alike }
-import ./regrouping { regroup_once }
+import ./regrouping { is_regrouped, regroup_once, regrouping_helps }
 import ./splitting { Strip, split_by_counts, split_by_pattern }
 import ./tables { Axis }
 
@@ -11,14 +11,18 @@ import ./tables { Axis }
 internal fn shorten(edit blocks: Blocks) {
   claim total_length(blocks) < total_length(old blocks) or identical(blocks, old blocks)
   claim identical(blocks.table, old blocks.table)
+  claim is_regrouped(blocks) or identical(blocks, old blocks)
 
   loop {
+    invariant is_regrouped(blocks) or identical(blocks, old blocks)
     invariant total_length(blocks) < total_length(old blocks) or identical(blocks, old blocks)
     decreases total_length(blocks)
 
     // Regrouping reads the whole table several times, so it waits until each group has had its try.
     before = blocks.length.total()
+    spec start = blocks
     for (axis, group) in most_mixed_first(blocks) {
+      invariant total_length(blocks) < before or identical(blocks, start)
       invariant total_length(blocks) <= before
       invariant total_length(blocks) < total_length(old blocks) or identical(blocks, old blocks)
 
@@ -35,13 +39,17 @@ internal fn shorten(edit blocks: Blocks) {
 fn settle(edit blocks: Blocks) {
   claim total_length(blocks) <= total_length(old blocks)
   claim identical(blocks.table, old blocks.table)
+  claim is_regrouped(blocks)
 
   loop {
     decreases total_length(blocks)
 
     before = blocks.length.total()
-    for axis in Axis.all {
-      invariant total_length(blocks) <= before
+    spec start = blocks
+    for at, axis in Axis.all {
+      invariant total_length(blocks) < before
+        or (identical(blocks, start)
+          and every done in Axis.all[..at] { not regrouping_helps(start, done) })
 
       _ = regroup_once(edit blocks, axis)
       _ = merge_alike(edit blocks, axis)
