@@ -72,7 +72,7 @@ spec fn positions_in(cells: [Cell], axis: Axis, line: Int) -> [Int] {
 }
 
 // Makes a table from its filled cells. They can be in any order, and one that's repeated counts
-// once.
+// once. Each row and column takes up to 16 bytes here, even if it has no filled cell.
 pub fn Table.new(row_count: Int, column_count: Int, filled: [Cell]) -> Table fails TableError {
   claim succeeds
     == (0 <= row_count <= max_side

@@ -12,6 +12,8 @@ data Shape {
   cells_per_row: Int,
   // A higher power crowds more of the cells into the first few columns, as best-sellers do.
   skew: F64 = 1.0,
+  // This many rows with no cells are added, and as many columns.
+  empty_lines: Int = 0,
 }
 
 // This share of the cells is put anywhere in its row, and not in the row's block.
@@ -25,6 +27,22 @@ const shapes: List<Shape> = [
   Shape { name: "noise", rows: 100_000, columns: 50_000, kinds: 1, cells_per_row: 20 },
   Shape { name: "very sparse", rows: 1_000_000, columns: 1_000_000, kinds: 1, cells_per_row: 1 },
   Shape { name: "large", rows: 1_000_000, columns: 100_000, kinds: 20, cells_per_row: 10 },
+  Shape {
+    name: "padded",
+    rows: 5000,
+    columns: 2000,
+    kinds: 10,
+    cells_per_row: 20,
+    empty_lines: 1_000_000,
+  },
+  Shape {
+    name: "long sides",
+    rows: 3,
+    columns: 1000,
+    kinds: 1,
+    cells_per_row: 1,
+    empty_lines: 10_000_000,
+  },
 ]
 
 fn random_cells(shape: Shape) -> List<Cell> {
@@ -47,11 +65,13 @@ fn main() {
   for shape in shapes {
     if not names.is_empty() and not names.any(name => name == shape.name) { continue }
     cells = random_cells(shape)
+    rows = shape.rows + shape.empty_lines
+    columns = shape.columns + shape.empty_lines
     start = Clock.monotonic()
-    found = cluster(Table.new(shape.rows, shape.columns, cells))
+    found = cluster(Table.new(rows, columns, cells))
     surprises = found.surprises(10)
     seconds = (Clock.monotonic() - start).float_seconds().to_fixed(1)
-    size = "{shape.rows} x {shape.columns}, {found.table().cells.size} filled"
+    size = "{rows} x {columns}, {found.table().cells.size} filled"
     groups = "{found.rows().count()} x {found.columns().count()} groups"
     Console.print("{shape.name} ({size}): {groups} and {surprises.size} surprises in {seconds} s")
   }
