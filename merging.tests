@@ -1,5 +1,7 @@
 import ./samples { cut, grouped, plant }
 
+type Label = Int where 0 <= it < 3
+
 // Two blocks, with each of the two row groups cut in half for no reason.
 fn oversplit() -> Blocks {
   planted = plant(1, [20, 20], [20, 20], (r, c) => if r == c { 0.9 } else { 0.1 })
@@ -28,4 +30,44 @@ test "a merge's saving is just what measuring the result shows" {
 test "a group takes part in only its best merge" {
   merges = [Merge { first: 0, second: 2, saving: 9 }, Merge { first: 1, second: 2, saving: 5 }]
   expect merged(grouped([0, 1, 2]), merges).group_of == [0, 1, 0]
+}
+
+test "a group that has taken another in isn't merged again" {
+  later = each(Merge { first: 0, second: 1, saving: 5 }, Merge { first: 2, second: 3, saving: 5 })
+  merges = [Merge { first: 0, second: 2, saving: 9 }, later]
+  expect merged(grouped([0, 1, 2, 3]), merges).group_of == [0, 1, 0, 2]
+}
+
+test "the merges listed are just those that measure shorter, best first" (
+  seed: u8,
+  rows: [Label; 12],
+  columns: [Label; 9],
+) {
+  // Groups are mixed with the table's own, so that some are worth keeping apart.
+  planted = plant(seed, [5, 7], [4, 5], (r, c) => if r == c { 0.9 } else { 0.1 })
+  blocks = cut(
+    planted.table,
+    List.filled_by(12, row => 2 * rows[row] + planted.rows[row]),
+    List.filled_by(9, column => 2 * columns[column] + planted.columns[column]),
+  )
+
+  axis = each(Axis.all)
+  grouping = blocks.grouping(axis)
+  var expected = List<Merge>()
+  for first in 0..grouping.count() {
+    for second in first + 1..grouping.count() {
+      joined = grouped(grouping.group_of.map(group => if group == second { first } else { group }))
+      saving = blocks.length.total() - blocks.with_grouping(axis, joined).length.total()
+      if saving > 0 { expected.push(Merge { first, second, saving }) }
+    }
+  }
+
+  expect worthwhile_merges(blocks, axis) == expected.sorted_by(merge => -merge.saving)
+}
+
+test "the last two groups can be merged" {
+  halves = List.filled_by(20, line => line % 2)
+  var blocks = cut(plant(1, [20], [20], (_, _) => 0.5).table, halves, halves)
+  expect merge_alike(edit blocks, :rows) and merge_alike(edit blocks, :columns)
+  expect blocks.rows.count() == 1 and blocks.columns.count() == 1
 }

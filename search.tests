@@ -86,3 +86,21 @@ test "the search ends where no regrouping, merge or split that it knows would he
   for (axis, group) in most_mixed_first(blocks) { try_split(edit blocks, axis, group) }
   expect blocks.length == length
 }
+
+test "how mixed a group is doesn't depend on how many members it has" {
+  // Group 0's cells take 19 bits and group 1's only 8, but that's 3.2 and 4 for each row.
+  table = drawn(["#...", ".#..", "..#.", "...#", "#...", ".#..", "##..", "..##"])
+  blocks = cut(table, [0, 0, 0, 0, 0, 0, 1, 1], [0, 0, 0, 0])
+  expect most_mixed_first(blocks).filter(((axis, _)) => axis is :rows) == [(:rows, 1), (:rows, 0)]
+}
+
+test "the most mixed group is split first" {
+  // Each row group hides two kinds of row. Kinds 2 and 3 differ in more columns than 0 and 1 do.
+  densities = [[0.0, 0.0, 0.0], [1.0, 0.0, 0.0], [0.0, 0.0, 1.0], [0.0, 1.0, 1.0]]
+  planted = plant(1, [10, 10, 10, 10], [10, 20, 30], (r, c) => densities[r][c])
+  var blocks = cut(planted.table, planted.rows.map(kind => kind / 2), planted.columns)
+  shorten(edit blocks)
+
+  // A split's new group takes the next number.
+  expect blocks.rows.group_of == planted.rows.map(kind => [0, 3, 1, 2][kind])
+}

@@ -1,4 +1,4 @@
-import ./samples { cut, drawn, same_groups }
+import ./samples { cut, drawn, plant, same_groups }
 
 test "scores are cut at their main gap" {
   expect cut_in_two([9.0, 1.0, 2.0, 8.0, 0.0])?.group_of == [1, 0, 0, 1, 0]
@@ -40,4 +40,60 @@ test "equal blocks on a diagonal are split on both axes at once" {
 test "an empty or a full block has no pattern" {
   blocks = Blocks.whole(Frozen.of(drawn(List.filled(3, each("...", "###")))))
   expect split_by_pattern(blocks, Strip.of(blocks, :rows, 0)) is none
+}
+
+test "counts are compared with how much they'd vary by chance" {
+  // The wide block's counts vary more, but no more than a coin's tosses do.
+  table = drawn([
+    "#####.......##",
+    "#######.....##",
+    "########......",
+    "####..........",
+  ])
+
+  blocks = cut(table, [0, 0, 0, 0], List.filled(12, 0) + [1, 1])
+  expect most_uneven_counts(blocks) == [2.0, 2.0, 0.0, 0.0]
+}
+
+test "a proposed split is regrouped before it's measured" {
+  // No one block's counts tell the two kinds of row apart, but all of them together do.
+  planted =
+    plant(each(0..3), [30, 30], List.filled(8, 10), (r, c) => if r == c % 2 { 0.75 } else { 0.25 })
+  blocks = cut(planted.table, List.filled(60, 0), planted.columns)
+  split = split_by_counts(blocks, Strip.of(blocks, :rows, 0)) else panic("no split")
+  expect same_groups(split.rows.group_of, planted.rows)
+}
+
+test "a split along a pattern is regrouped too" {
+  planted = plant(each(0..5), [20, 40], [40, 20], (r, c) => if r == c { 0.5 } else { 0.15 })
+  blocks = Blocks.whole(Frozen.of(planted.table))
+  var split = split_by_pattern(blocks, Strip.of(blocks, :rows, 0)) else panic("no split")
+  expect not regroup_once(edit split, :rows) and not regroup_once(edit split, :columns)
+}
+
+// Scales a list of scores to a length of 1.
+fn direction(scores: [F64]) -> List<F64> {
+  length = scores.sum(score => score * score).sqrt()
+  scores.map(score => score / length)
+}
+
+test "a pattern's column scores follow from its row scores, on a full grid" {
+  // The last columns are empty, and the first group's are denser than the second's.
+  densities = [[0.9, 0.3, 0.1, 0.0], [0.3, 0.9, 0.1, 0.0]]
+  planted = plant(each(0..3), [15, 25], [10, 10, 10, 3], (r, c) => densities[r][c])
+  strip = cut(planted.table, List.filled(40, 0), planted.columns.map(kind => Int(kind == 2)))
+  pattern = strongest_pattern(strip) else panic("no pattern")
+
+  // Each column's total of the rows' scores, less the mean of its group's totals.
+  totals = List.filled_by(33, column => {
+    strip.rows.members(0)
+      .sum(row => if strip.table.has(row, column) { pattern.rows[row] } else { 0.0 })
+  })
+
+  expected = direction(List.filled_by(33, column => {
+    members = strip.columns.members(strip.columns.group_of[column])
+    totals[column] - members.sum(member => totals[member]) / F64(members.size)
+  }))
+
+  for column, score in direction(pattern.columns) { expect (score - expected[column]).abs() < 1e-6 }
 }
