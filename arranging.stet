@@ -58,8 +58,6 @@ fn groups_of(grouping: Grouping) -> List<Int> {
   groups = Set.of(grouping.group_of).keys()
   prove every group in 0..grouping.sizes.size { grouping.group_of.has(group) }
   prove every group in 0..grouping.sizes.size { groups.has(group) }
-  prove every group in groups { 0 <= group < grouping.sizes.size }
-  prove groups.all_distinct(group => group)
   proof lists_each_once(groups, grouping.sizes.size)
   groups
 }
@@ -81,11 +79,11 @@ fn renumber(grouping: Grouping, order: [Int]) -> Grouping {
   claim is_in_order(result, grouping, order)
   claim have_same_groups(result, grouping)
 
-  prove order.size == grouping.sizes.size and order.all_distinct(group => group)
-  prove every group in 0..order.size { order.has(group) }
   var number_of = List.filled(order.size, 0)
   for number, group in order {
     invariant number_of.size == order.size
+
+    // number_of undoes the order.
     invariant every done in 0..number { number_of[order[done]] == done }
 
     number_of[group] = number
@@ -97,6 +95,5 @@ fn renumber(grouping: Grouping, order: [Int]) -> Grouping {
     labels.count(each => each == number) == grouping.group_of.count(each => each == group)
   }
 
-  prove every number in 0..order.size { labels.has(number) }
   Grouping.of(labels, order.size)
 }

@@ -14,6 +14,7 @@ internal fn shorten(edit blocks: Blocks) {
   claim is_regrouped(blocks) or identical(blocks, old blocks)
 
   loop {
+    // Each round that keeps a split ends by settling.
     invariant is_regrouped(blocks) or identical(blocks, old blocks)
     invariant total_length(blocks) < total_length(old blocks) or identical(blocks, old blocks)
     decreases total_length(blocks)
@@ -23,8 +24,6 @@ internal fn shorten(edit blocks: Blocks) {
     spec start = blocks
     for (axis, group) in most_mixed_first(blocks) {
       invariant total_length(blocks) < before or identical(blocks, start)
-      invariant total_length(blocks) <= before
-      invariant total_length(blocks) < total_length(old blocks) or identical(blocks, old blocks)
 
       try_split(edit blocks, axis, group)
     }

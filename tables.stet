@@ -112,11 +112,8 @@ pub fn Table.has(self, row: Int, column: Int) -> Bool {
   if not (0 <= row < @row_count) { return false }
   columns = @by_row.filled_in(row)
   proof positions_rise(@cells, :rows, row)
-  proof positions_are_cells(@cells, :rows, row)
   spec expected = positions_in(@cells, :rows, row)
   prove columns.size == expected.size and every at, each in expected { columns[at] == each }
-  prove columns.is_partitioned(each => each < column)
-  prove if @cells.has(Cell { row, column }) { expected.has(column) }
   columns.get(columns.partition_point(each => each < column)) is some(found) and found == column
 }
 
@@ -146,22 +143,19 @@ fn Lines.of(cells: [Cell], axis: Axis, line_count: Side) -> Lines {
   starts = line_starts(cells, axis, line_count)
   prove every line in 0..line_count {
     starts[line + 1] == starts[line] + cells.count(cell => cell.along(axis) == line)
-  } by {
-    one_more_line(cells, axis, line)
   }
 
+  // The lines' parts don't overlap, so writing to one leaves the others alone.
   prove every a, start in starts {
     every b in a..starts.size { start <= starts[b] }
   }
 
   var next = copy starts, positions = List.filled(cells.size, u32(0))
   for at, cell in cells {
-    invariant next.size == line_count + 1 and positions.size == cells.size
     invariant every each in 0..line_count {
       next[each] == starts[each] + cells[..at].count(other => other.along(axis) == each)
     }
 
-    invariant every each in 0..line_count { next[each] <= starts[each + 1] }
     invariant every each in 0..line_count {
       lists(positions, starts[each], next[each], positions_in(cells[..at], axis, each))
     }
@@ -169,7 +163,6 @@ fn Lines.of(cells: [Cell], axis: Axis, line_count: Side) -> Lines {
     line = cell.along(axis)
     prove cells[..at].count(other => other.along(axis) == line)
       < cells.count(other => other.along(axis) == line)
-    prove next[line] < starts[line + 1]
     prove every each in 0..line_count {
       positions_in(cells[..at + 1], axis, each)
         == if each == line {
@@ -177,10 +170,6 @@ fn Lines.of(cells: [Cell], axis: Axis, line_count: Side) -> Lines {
         } else {
           positions_in(cells[..at], axis, each)
         }
-    }
-
-    prove every each in 0..line_count {
-      each == line or next[line] < starts[each] or next[line] >= next[each]
     }
 
     positions[next[line]] = u32(cell.along(axis.other))
@@ -198,7 +187,6 @@ fn line_starts(cells: [Cell], axis: Axis, line_count: Side) -> List<Int> {
 
   var starts = List.filled(line_count + 1, 0)
   for at, cell in cells {
-    invariant starts.size == line_count + 1
     invariant every line, count in starts {
       count == cells[..at].count(each => each.along(axis) == line - 1)
     }
@@ -207,7 +195,7 @@ fn line_starts(cells: [Cell], axis: Axis, line_count: Side) -> List<Int> {
   }
 
   for line in 0..line_count {
-    invariant starts.size == line_count + 1
+    // Each entry up to here is a running total, and each later one is still one line's count.
     invariant every done in 0..=line {
       starts[done] == cells.count(cell => cell.along(axis) < done)
     }
@@ -244,10 +232,6 @@ internal fn Table.select(self, axis: Axis, lines: [Int]) -> Table {
 
   var cells = List<Cell>()
   for row, line in lines {
-    invariant every cell in cells {
-      0 <= cell.row < row and positions_in(@cells, axis, lines[cell.row]).has(cell.column)
-    }
-
     invariant every done in 0..row {
       every column in positions_in(@cells, axis, lines[done]) {
         cells.has(Cell { row: done, column })
@@ -268,11 +252,6 @@ internal fn Table.select(self, axis: Axis, lines: [Int]) -> Table {
   }
 }
 
-proof fn one_more_line(cells: [Cell], axis: Axis, line: Int) {
-  claim cells.count(cell => cell.along(axis) < line + 1)
-    == cells.count(cell => cell.along(axis) < line) + cells.count(cell => cell.along(axis) == line)
-}
-
 proof fn positions_rise(cells: [Cell], axis: Axis, line: Int) {
   require every i in 1..cells.size { comes_before(cells[i - 1], cells[i]) }
 
@@ -283,17 +262,5 @@ proof fn positions_rise(cells: [Cell], axis: Axis, line: Int) {
 
   prove every j in 0..cells.size {
     every i in 0..j { comes_before(cells[i], cells[j]) }
-  }
-}
-
-proof fn positions_are_cells(cells: [Cell], axis: Axis, line: Int) {
-  claim every cell in cells {
-    if cell.along(axis) == line { positions_in(cells, axis, line).has(cell.along(axis.other)) }
-  }
-
-  claim every position in positions_in(cells, axis, line) {
-    any cell in cells {
-      cell.along(axis) == line and cell.along(axis.other) == position
-    }
   }
 }

@@ -12,7 +12,6 @@ proof fn lists_each_once(groups: [Int], count: Int) {
   prove every group in groups { all[group] == group and all.has(group) }
   prove every group in groups + all { groups.count_of(group) == all.count_of(group) } by {
     counted_once(groups, group)
-    counted_once(all, group)
   }
 }
 

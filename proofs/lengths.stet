@@ -47,7 +47,6 @@ proof fn same_sizes(after: [Int], before: [Int], order: [Int]) {
   claim grouping_terms(after) == grouping_terms(before)
 
   reordered(after, before, order)
-  permutation_sum(after, before, size => share_term(size, before.sum()))
 }
 
 proof fn same_blocks(after: Layout, before: Layout, rows: [Int], columns: [Int], part: Part) {
@@ -84,7 +83,6 @@ proof fn reordered(after: [Int], before: [Int], order: [Int]) {
   require every at, place in order { before.get(place) == after[at] }
   claim is_permutation(after, before) and after.sum() == before.sum()
 
-  permutation_map(order, range_list(0, before.size), place => before.get(place) else 0)
   prove range_list(0, before.size).map(place => before.get(place) else 0) == before
   prove order.map(place => before.get(place) else 0) == after
 }
