@@ -3,7 +3,7 @@
 import cocluster { Cell, Table, cluster }
 import random
 
-type Wrong { what: Text }
+data Wrong { what: Text }
 
 fn check(is_right: Bool, what: Str) {
   if not is_right { fail Wrong { what } }
