@@ -1,4 +1,4 @@
-import ./samples { drawn, plant }
+import ./samples { Market, drawn, plant }
 
 test "a shuffled table is sorted into its blocks" {
   found = cluster(drawn([
@@ -39,4 +39,11 @@ test "the answer doesn't depend on the order in which the cells were given" {
   first = cluster(table)
   second = cluster(Table.new(40, 40, table.cells.reversed()))
   expect first.rows() == second.rows() and first.columns() == second.columns()
+}
+
+test "two shops that share nothing are told apart, though each customer buys only three things" {
+  market = Market { shops: 2, customers: 5000, products: 5000, basket: 3 }
+  found = cluster(market.sales(1))
+  expect found.rows().count() == 2 and found.columns().count() == 2
+  expect market.share_told_apart(found.rows()) > 0.99
 }

@@ -42,6 +42,43 @@ pub fn plant(seed: Int, heights: [Int], widths: [Int], chance: fn(Int, Int) -> F
   Planted { table, rows, columns }
 }
 
+// Shops of the same size, whose customers are the rows and whose products are the columns.
+pub data Market {
+  shops: Int,
+  customers: Int,
+  products: Int,
+  // How many different products each customer buys.
+  basket: Int,
+  // The chance that a purchase is made in any shop, and not in the customer's own.
+  wandering: F64 = 0.0,
+  // A higher power crowds more of the purchases into each shop's first few products.
+  skew: F64 = 1.0,
+}
+
+// Makes a table of who bought what. Line n belongs to shop n % shops.
+pub fn Market.sales(self, seed: Int) -> Table {
+  var rng = random.new(seed), cells = List<Cell>()
+  for row in 0..@shops * @customers {
+    var bought = Set<Int>()
+    while bought.size < @basket {
+      shop = if rng.chance(@wandering) { rng.below(@shops) } else { row % @shops }
+      rank = (rng.float().pow(@skew) * F64(@products)).floor().to_int() else panic("it's finite")
+      bought.add(rank * @shops + shop)
+    }
+
+    for column in bought { cells.push(Cell { row, column }) }
+  }
+
+  Table.new(@shops * @customers, @shops * @products, cells) catch e { panic("{e}") }
+}
+
+// The share of the customers who are in a group where their own shop is the commonest.
+pub fn Market.share_told_apart(self, rows: Grouping) -> F64 {
+  var counts = List.filled(rows.count(), List.filled(@shops, 0))
+  for row, group in rows.group_of { counts[group][row % @shops] += 1 }
+  F64(counts.sum(by_shop => by_shop.max() else panic("there's a shop"))) / F64(rows.group_of.size)
+}
+
 fn shuffled_labels(edit rng: random.Rng, sizes: [Int]) -> List<Int> {
   var labels = List<Int>()
   for label, size in sizes { labels.grow_by(size, label) }
