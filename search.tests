@@ -1,4 +1,4 @@
-import ./samples { Planted, cut, drawn, plant, same_groups }
+import ./samples { Market, Planted, cut, drawn, plant, same_groups }
 import ./tables { Table }
 
 fn searched(table: Table) -> Blocks {
@@ -103,4 +103,13 @@ test "the most mixed group is split first" {
 
   // A split's new group takes the next number.
   expect blocks.rows.group_of == planted.rows.map(kind => [0, 3, 1, 2][kind])
+}
+
+type Shops = Int where 2 <= it <= 5
+type Basket = Int where 3 <= it <= 6
+
+test "shops are told apart in a sparse table" (seed: u8, shops: Shops, basket: Basket) {
+  // With fewer than three purchases each, it doesn't pay to name every customer and product.
+  market = Market { shops, customers: 600, products: 600, basket, wandering: each(0.0, 0.02) }
+  expect market.share_told_apart(searched(market.sales(seed)).rows) > 0.95
 }
