@@ -4,7 +4,7 @@ import ./blocks { Blocks, total_length }
 import ./lengths { cells_length }
 import ./merging { merge_alike }
 import ./regrouping { is_regrouped, regroup_once, regrouping_helps }
-import ./splitting { Strip, split_by_counts, split_by_pattern }
+import ./splitting { Reach, Strip, split_by_counts, split_by_pattern }
 import ./tables { Axis }
 
 // Splits, regroups and merges until no split that's tried shortens the description.
@@ -65,7 +65,11 @@ fn try_split(edit blocks: Blocks, axis: Axis, group: Int) {
 
   strip = Strip.of(blocks, axis, group)
   if split_by_counts(blocks, strip) is some(split) and blocks.keep_if_shorter(split) { return }
-  if split_by_pattern(blocks, strip) is some(split) { _ = blocks.keep_if_shorter(split) }
+  for reach in Reach.all {
+    if split_by_pattern(blocks, strip, reach) is some(split) and blocks.keep_if_shorter(split) {
+      return
+    }
+  }
 }
 
 // Lists the groups of both axes that might be split, by the bits that a member's cells take.

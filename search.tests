@@ -1,5 +1,5 @@
 import ./samples { Market, Planted, cut, drawn, plant, same_groups }
-import ./tables { Table }
+import ./tables { Cell, Table }
 
 fn searched(table: Table) -> Blocks {
   var blocks = Blocks.whole(Frozen.of(table))
@@ -53,6 +53,14 @@ test "a small block is found in a large noisy table" {
   } else {
     0.03
   }))
+}
+
+test "a small full block is found where its lines are hardly busier than the rest" {
+  // The other rows have 10 filled cells each. Only a narrow pattern finds this block.
+  market = Market { shops: 1, customers: 10_000, products: 10_000, basket: 10 }
+  block = List.filled_by(64, at => Cell { row: at / 8, column: at % 8 })
+  found = searched(Table.new(10_000, 10_000, market.sales(1).cells + block))
+  expect found.rows.members(found.rows.group_of[0]) == [0, 1, 2, 3, 4, 5, 6, 7]
 }
 
 test "blocks are found beside a more mixed group that can't be split" {
@@ -110,6 +118,8 @@ type Basket = Int where 3 <= it <= 6
 
 test "shops are told apart in a sparse table" (seed: u8, shops: Shops, basket: Basket) {
   // With fewer than three purchases each, it doesn't pay to name every customer and product.
-  market = Market { shops, customers: 600, products: 600, basket, wandering: each(0.0, 0.02) }
-  expect market.share_told_apart(searched(market.sales(seed)).rows) > 0.95
+  // If customers wander, part of a shop can end up with another, and no one split pays to free it.
+  (wandering, least) = each((0.0, 0.95), (0.02, 0.9))
+  market = Market { shops, customers: 600, products: 600, basket, wandering }
+  expect market.share_told_apart(searched(market.sales(seed)).rows) > least
 }

@@ -10,6 +10,15 @@ import ./tables { Axis }
 // The pattern only has to be near enough for regrouping to take over from it.
 const power_iterations = 16
 
+// The two kinds of pattern that are looked for. Each misses some blocks that the other finds.
+// - A wide one is spread over many lines. It weighs a line down by its filled cells, or in a sparse
+//   table it would gather on a few busy lines. It's faint, so it takes momentum to find it in time.
+// - A narrow one does gather on busy lines, and so finds a small dense block in a large sparse one.
+internal table Reach | cell_weight: F64 | momentum: F64 {
+  wide               | 1.0              | 0.25
+  narrow             | 0.0              | 0.0
+}
+
 // One group's lines, as the rows of a table of their own, with the crossing lines as its columns.
 internal type Strip { axis: Axis, group: Int, blocks: Blocks }
 
@@ -66,9 +75,9 @@ fn most_uneven_counts(strip: Blocks) -> List<F64>? {
 
 // Splits the group together with one that crosses it. That finds what counts can't: two blocks of
 // the same size on a diagonal give every row the same count, until the columns are split too.
-internal fn split_by_pattern(blocks: Blocks, strip: Strip) -> Blocks? {
-  pattern = try strongest_pattern(strip.blocks)
-  crossing = pattern.main_column_group(strip.blocks.columns)
+internal fn split_by_pattern(blocks: Blocks, strip: Strip, reach: Reach) -> Blocks? {
+  pattern = try strongest_pattern(strip.blocks, reach)
+  crossing = pattern.main_column_group()
   columns = strip.blocks.columns.members(crossing)
   own_halves = try cut_in_two(pattern.rows)
   crossing_halves = try cut_in_two(columns.map(column => pattern.columns[column]))
@@ -86,12 +95,19 @@ internal fn split_by_pattern(blocks: Blocks, strip: Strip) -> Blocks? {
 }
 
 // A score for each row and column. Cells tend to be filled where the two have the same sign.
-type Pattern { rows: List<F64>, columns: List<F64> }
+type Pattern {
+  rows: List<F64>,
+  columns: List<F64>,
+  // How much of the pattern each column group holds.
+  strengths: List<F64>,
+}
 
 // Finds the strongest pattern that the strip's groups don't already explain, or none if there isn't
-// one. That's the first pair of singular vectors of the strip, less its groups' means.
-fn strongest_pattern(strip: Blocks) -> Pattern? {
+// one. That's the first pair of singular vectors of the weighted strip, less its groups' means.
+fn strongest_pattern(strip: Blocks, reach: Reach) -> Pattern? {
   by_row = strip.table.lines(:rows)
+  row_weights = Weights.of(strip, :rows, reach)
+  column_weights = Weights.of(strip, :columns, reach)
   all_rows = List.filled_by(strip.table.row_count, row => Int(row))
 
   // Most columns miss a narrow strip altogether, so only the last iteration scores those.
@@ -101,41 +117,77 @@ fn strongest_pattern(strip: Blocks) -> Pattern? {
   // The seed is fixed, so that a table always gets the same answer.
   var rng = random.new(0)
   var rows = all_rows.map(_ => rng.float()), columns = List.filled(all_columns.size, 0.0)
-  subtract_group_means(edit rows, strip.rows, all_rows)
+  var earlier = List.filled(rows.size, 0.0)
+  row_weights.totals_to_scores(edit rows, all_rows)
   for iteration in 1..=power_iterations {
-    scale = rows.sum(score => score * score).sqrt()
+    is_last = iteration == power_iterations
+    scale = all_rows.sum(row => row_weights.strength(rows, row)).sqrt()
     if scale == 0.0 { return none }
+    shrink = 1.0 / scale
     for column in used { columns[column] = 0.0 }
     for row, score in rows {
-      share = score / scale
+      share = score * shrink
       for column in by_row.filled_in(row) { columns[column] += share }
     }
 
-    needed = if iteration < power_iterations { used[..] } else { all_columns[..] }
-    subtract_group_means(edit columns, strip.columns, needed)
+    column_weights.totals_to_scores(edit columns, if is_last { all_columns[..] } else { used[..] })
+
+    // This is Chebyshev's recurrence. With a momentum of 1/4, it holds down every pattern that's
+    // weaker than the present one, so that a stronger one stands out in far fewer iterations.
+    strength = used.sum(column => column_weights.strength(columns, column))
+    drag = if is_last { 0.0 } else { reach.momentum * strength }
     for row in all_rows {
-      rows[row] = by_row.filled_in(row).sum(column => columns[column])
+      held = drag * (2.0 * rows[row] + drag * earlier[row]) * shrink
+      earlier[row] = rows[row] * shrink
+      rows[row] =
+        by_row.filled_in(row).sum(column => columns[column]) - row_weights.of_line[row] * held
     }
 
-    subtract_group_means(edit rows, strip.rows, all_rows)
+    row_weights.totals_to_scores(edit rows, all_rows)
   }
 
-  Pattern { rows, columns }
+  var strengths = List.filled(strip.columns.count(), 0.0)
+  for column, group in strip.columns.group_of {
+    strengths[group] += column_weights.strength(columns, column)
+  }
+
+  Pattern { rows, columns, strengths }
 }
 
-// Changes only the listed lines' scores, and takes the others to be 0.
-fn subtract_group_means(edit scores: [F64], grouping: Grouping, lines: [Int]) {
-  var means = List.filled(grouping.count(), 0.0)
-  for line in lines { means[grouping.group_of[line]] += scores[line] }
-  for group, size in grouping.sizes { means[group] /= F64(size) }
-  for line in lines { scores[line] -= means[grouping.group_of[line]] }
+// How much each of one axis's lines weighs in a pattern, and each of its groups.
+type Weights { group_of: [Int], of_line: List<F64>, of_group: List<F64> }
+
+fn Weights.of(strip: Blocks, axis: Axis, reach: Reach) -> Weights {
+  grouping = strip.grouping(axis)
+  lines = strip.table.lines(axis)
+  of_line = List.filled_by(grouping.group_of.size, line => {
+    1.0 + reach.cell_weight * F64(lines.filled_in(line).size)
+  })
+
+  var of_group = List.filled(grouping.count(), 0.0)
+  for line, group in grouping.group_of { of_group[group] += of_line[line] }
+  Weights { group_of: grouping.group_of, of_line, of_group }
+}
+
+// How much of a pattern one line holds.
+fn Weights.strength(self, scores: [F64], line: Int) -> F64 {
+  @of_line[line] * scores[line] * scores[line]
+}
+
+// Divides each line's total by its weight, and subtracts the same for its group as a whole. Changes
+// only the listed lines, and takes the others' totals to be 0.
+fn Weights.totals_to_scores(self, edit totals: [F64], lines: [Int]) {
+  var means = List.filled(@of_group.size, 0.0)
+  for line in lines { means[@group_of[line]] += totals[line] }
+  for group, weight in @of_group { means[group] /= weight }
+  for line in lines {
+    totals[line] = totals[line] / @of_line[line] - means[@group_of[line]]
+  }
 }
 
 // The column group that holds the most of the pattern.
-fn Pattern.main_column_group(self, columns: Grouping) -> Int {
-  var weights = List.filled(columns.count(), 0.0)
-  for column, score in @columns { weights[columns.group_of[column]] += score * score }
-  weights.find_max_by(weight => weight) else panic("a strip with a pattern has a column")
+fn Pattern.main_column_group(self) -> Int {
+  @strengths.find_max_by(strength => strength) else panic("a strip with a pattern has a column")
 }
 
 // Divides scores into low and high, at the point that leaves the least variance within the two.

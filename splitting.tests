@@ -1,4 +1,5 @@
-import ./samples { cut, drawn, plant, same_groups }
+import ./samples { Market, cut, drawn, plant, same_groups }
+import ./tables { Cell, Table }
 
 test "scores are cut at their main gap" {
   expect cut_in_two([9.0, 1.0, 2.0, 8.0, 0.0])?.group_of == [1, 0, 0, 1, 0]
@@ -32,14 +33,14 @@ test "equal blocks on a diagonal are split on both axes at once" {
   blocks = Blocks.whole(Frozen.of(table))
   strip = Strip.of(blocks, axis, 0)
   expect split_by_counts(blocks, strip) is none
-  split = split_by_pattern(blocks, strip) else panic("no split")
+  split = split_by_pattern(blocks, strip, each(Reach.all)) else panic("no split")
   expect same_groups(split.rows.group_of, [0, 0, 1, 0, 1, 1])
   expect same_groups(split.columns.group_of, [0, 1, 0, 1, 0, 1, 0, 1])
 }
 
 test "an empty or a full block has no pattern" {
   blocks = Blocks.whole(Frozen.of(drawn(List.filled(3, each("...", "###")))))
-  expect split_by_pattern(blocks, Strip.of(blocks, :rows, 0)) is none
+  expect split_by_pattern(blocks, Strip.of(blocks, :rows, 0), each(Reach.all)) is none
 }
 
 test "counts are compared with how much they'd vary by chance" {
@@ -67,7 +68,8 @@ test "a proposed split is regrouped before it's measured" {
 test "a split along a pattern is regrouped too" {
   planted = plant(each(0..5), [20, 40], [40, 20], (r, c) => if r == c { 0.5 } else { 0.15 })
   blocks = Blocks.whole(Frozen.of(planted.table))
-  var split = split_by_pattern(blocks, Strip.of(blocks, :rows, 0)) else panic("no split")
+  var split =
+    split_by_pattern(blocks, Strip.of(blocks, :rows, 0), each(Reach.all)) else panic("no split")
   expect not regroup_once(edit split, :rows) and not regroup_once(edit split, :columns)
 }
 
@@ -77,12 +79,12 @@ fn direction(scores: [F64]) -> List<F64> {
   scores.map(score => score / length)
 }
 
-test "a pattern's column scores follow from its row scores, on a full grid" {
+test "a narrow pattern's column scores follow from its row scores, on a full grid" {
   // The last columns are empty, and the first group's are denser than the second's.
   densities = [[0.9, 0.3, 0.1, 0.0], [0.3, 0.9, 0.1, 0.0]]
   planted = plant(each(0..3), [15, 25], [10, 10, 10, 3], (r, c) => densities[r][c])
   strip = cut(planted.table, List.filled(40, 0), planted.columns.map(kind => Int(kind == 2)))
-  pattern = strongest_pattern(strip) else panic("no pattern")
+  pattern = strongest_pattern(strip, :narrow) else panic("no pattern")
 
   // Each column's total of the rows' scores, less the mean of its group's totals.
   totals = List.filled_by(33, column => {
@@ -96,4 +98,15 @@ test "a pattern's column scores follow from its row scores, on a full grid" {
   }))
 
   for column, score in direction(pattern.columns) { expect (score - expected[column]).abs() < 1e-6 }
+}
+
+test "a wide pattern isn't drawn to a busy column, and a narrow one is" {
+  market = Market { shops: 2, customers: 500, products: 500, basket: 3 }
+  best_seller = List.filled_by(50, row => Cell { row, column: 0 })
+  table = Table.new(1000, 1000, market.sales(each(0..3)).cells + best_seller)
+  strip = Blocks.whole(Frozen.of(table))
+  reach = each(Reach.all)
+  pattern = strongest_pattern(strip, reach) else panic("no pattern")
+  halves = cut_in_two(pattern.rows) else panic("no halves")
+  expect (market.share_told_apart(halves) > 0.9) == (reach is :wide)
 }
