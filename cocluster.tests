@@ -47,3 +47,8 @@ test "two shops that share nothing are told apart, though each customer buys onl
   expect found.rows().count() == 2 and found.columns().count() == 2
   expect market.share_told_apart(found.rows()) > 0.99
 }
+
+test "twenty shops that share nothing are told apart, though each has its best-sellers" {
+  market = Market { shops: 20, customers: 500, products: 200, basket: 3, skew: 3.0 }
+  expect market.share_told_apart(cluster(market.sales(1)).rows()) > 0.95
+}
