@@ -123,3 +123,15 @@ test "shops are told apart in a sparse table" (seed: u8, shops: Shops, basket: B
   market = Market { shops, customers: 600, products: 600, basket, wandering }
   expect market.share_told_apart(searched(market.sales(seed)).rows) > least
 }
+
+type ManyShops = Int where 5 <= it <= 10
+type Skew = Int where 2 <= it <= 4
+
+test "shops are told apart however their sales are skewed" (
+  seed: u8,
+  shops: ManyShops,
+  skew: Skew,
+) {
+  market = Market { shops, customers: 300, products: 100, basket: 3, skew: F64(skew) }
+  expect market.share_told_apart(searched(market.sales(seed)).rows) > 0.95
+}
