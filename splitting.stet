@@ -14,9 +14,10 @@ const power_iterations = 16
 // - A wide one is spread over many lines. It weighs a line down by its filled cells, or in a sparse
 //   table it would gather on a few busy lines. It's faint, so it takes momentum to find it in time.
 // - A narrow one does gather on busy lines, and so finds a small dense block in a large sparse one.
-internal table Reach | cell_weight: F64 | momentum: F64 {
-  wide               | 1.0              | 0.25
-  narrow             | 0.0              | 0.0
+// Crossing groups are split too, from the strongest, until they hold `coverage` of the pattern.
+internal table Reach | cell_weight: F64 | momentum: F64 | coverage: F64 {
+  wide               | 1.0              | 0.25          | 0.9
+  narrow             | 0.0              | 0.0           | 0.0
 }
 
 // One group's lines, as the rows of a table of their own, with the crossing lines as its columns.
@@ -73,12 +74,13 @@ fn most_uneven_counts(strip: Blocks) -> List<F64>? {
   })
 }
 
-// Splits the group together with one that crosses it. That finds what counts can't: two blocks of
-// the same size on a diagonal give every row the same count, until the columns are split too.
+// Splits the group together with some that cross it. That finds what counts can't: two blocks of
+// the same size on a diagonal give every row the same count, until the columns are split too. One
+// crossing group may not pay for the split where several do, as when best-sellers have their own.
 internal fn split_by_pattern(blocks: Blocks, strip: Strip, reach: Reach) -> Blocks? {
   pattern = try strongest_pattern(strip.blocks, reach)
-  crossing = pattern.main_column_group()
-  columns = strip.blocks.columns.members(crossing)
+  crossings = pattern.main_column_groups(strip.blocks, reach.coverage)
+  columns = crossings.flat_map(crossing => strip.blocks.columns.members(crossing))
   own_halves = try cut_in_two(pattern.rows)
   crossing_halves = try cut_in_two(columns.map(column => pattern.columns[column]))
 
@@ -90,8 +92,21 @@ internal fn split_by_pattern(blocks: Blocks, strip: Strip, reach: Reach) -> Bloc
   blocks.with_groupings(
     strip.axis,
     blocks.grouping(strip.axis).split(strip.group, trial.columns.group_of),
-    strip.blocks.columns.split(crossing, trial.rows.group_of),
+    split_each(strip.blocks.columns, crossings, trial.rows.group_of),
   )
+}
+
+// Divides several groups, given a half for each of the first one's members, then the second's, and
+// so on. No group changes its number.
+fn split_each(grouping: Grouping, groups: [Int], halves: [Int]) -> Grouping {
+  var divided = copy grouping, start = 0
+  for group in groups {
+    own_halves = halves[start..start + grouping.sizes[group]]
+    if own_halves.has(0) { divided = divided.split(group, own_halves) }
+    start += own_halves.size
+  }
+
+  divided
 }
 
 // A score for each row and column. Cells tend to be filled where the two have the same sign.
@@ -185,9 +200,19 @@ fn Weights.totals_to_scores(self, edit totals: [F64], lines: [Int]) {
   }
 }
 
-// The column group that holds the most of the pattern.
-fn Pattern.main_column_group(self) -> Int {
-  @strengths.find_max_by(strength => strength) else panic("a strip with a pattern has a column")
+// The strongest column groups, until they hold this share of the pattern. After the first, those
+// with no more filled cells than columns are left out, since a column with one filled cell costs as
+// much to place in a half as that saves.
+fn Pattern.main_column_groups(self, strip: Blocks, share: F64) -> List<Int> {
+  groups = List.filled_by(@strengths.size, group => Int(group))
+  var main = List<Int>(), missing = share * @strengths.sum()
+  for group in groups.sorted_by(each => -@strengths[each]) {
+    if main.is_empty() or strip.filled[0][group] > strip.columns.sizes[group] { main.push(group) }
+    missing -= @strengths[group]
+    if missing <= 0.0 { break }
+  }
+
+  main
 }
 
 // Divides scores into low and high, at the point that leaves the least variance within the two.

@@ -110,3 +110,18 @@ test "a wide pattern isn't drawn to a busy column, and a narrow one is" {
   halves = cut_in_two(pattern.rows) else panic("no halves")
   expect (market.share_told_apart(halves) > 0.9) == (reach is :wide)
 }
+
+test "several groups are divided at once, and each keeps its number" {
+  // Group 0 is all in half 1, so it isn't divided.
+  grouping = Grouping.of([0, 1, 2, 3, 0, 1, 2, 3], 4)
+  expect split_each(grouping, [2, 0, 1], [1, 0, 1, 1, 0, 1]).group_of == [0, 1, 4, 3, 0, 5, 2, 3]
+}
+
+test "a pattern's main groups are its strongest, less any that are too sparse to split" {
+  strip = cut(drawn(["####", "##.#"]), [0, 0], [0, 1, 2, 3])
+  pattern = Pattern { rows: [], columns: [], strengths: [2.0, 8.0, 5.0, 1.0] }
+  expect pattern.main_column_groups(strip, 0.0) == [1]
+  expect pattern.main_column_groups(strip, 0.9) == [1, 0]
+  expect Pattern { ..pattern, strengths: [1.0, 1.0, 9.0, 1.0] }.main_column_groups(strip, 0.0)
+    == [2]
+}
