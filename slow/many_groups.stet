@@ -1,0 +1,45 @@
+// Checks that a small table with many groups doesn't take far longer than a large one with none.
+// It compares times, so it's kept out of the gate. Build it with `stet build`, and run it alone.
+
+import cocluster { Cell, Table, cluster }
+import random
+
+data Wrong { what: Text }
+
+// Each row is one of a thousand kinds, as when tests share a list of the features that they use.
+fn repeated_rows() -> Table {
+  var rng = random.new(1), cells = List<Cell>()
+  for kind in 0..1000 {
+    for column in 0..100 {
+      // The later columns are used more often.
+      if not rng.chance(0.05 + 0.003 * F64(column)) { continue }
+      for repeat in 0..20 { cells.push(Cell { row: 20 * kind + repeat, column }) }
+    }
+  }
+
+  Table.new(20_000, 100, cells)
+}
+
+fn noise() -> Table {
+  var rng = random.new(1)
+  cells = List.filled_by(2_000_000, at => Cell { row: at / 20, column: rng.below(50_000) })
+  Table.new(100_000, 50_000, cells)
+}
+
+// Returns the seconds that it takes to find at least this many blocks.
+fn seconds_for(name: Str, table: Table, least_blocks: Int) -> F64 {
+  start = Clock.monotonic()
+  found = cluster(table)
+  seconds = (Clock.monotonic() - start).float_seconds()
+  (height, width) = (found.rows().count(), found.columns().count())
+  Console.print("{name}: {height} x {width} groups in {seconds.to_fixed(1)} s")
+  if height * width < least_blocks { fail Wrong { what: "{name}: too few groups were found" } }
+  seconds
+}
+
+fn main() {
+  limit = 6.0 * seconds_for("noise", noise(), 1)
+  if seconds_for("repeated rows", repeated_rows(), 50_000) > limit {
+    fail Wrong { what: "repeated rows took over six times as long as noise" }
+  }
+}
