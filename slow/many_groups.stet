@@ -6,18 +6,23 @@ import random
 
 data Wrong { what: Text }
 
-// Each row is one of a thousand kinds, as when tests share a list of the features that they use.
-fn repeated_rows() -> Table {
+// Each row is one of these kinds, as when tests share a list of the features that they use.
+fn repeated_rows(kinds: Int, repeats: Int) -> Table {
   var rng = random.new(1), cells = List<Cell>()
-  for kind in 0..1000 {
+  for kind in 0..kinds {
     for column in 0..100 {
       // The later columns are used more often.
       if not rng.chance(0.05 + 0.003 * F64(column)) { continue }
-      for repeat in 0..20 { cells.push(Cell { row: 20 * kind + repeat, column }) }
+      for repeat in 0..repeats { cells.push(Cell { row: repeats * kind + repeat, column }) }
     }
   }
 
-  Table.new(20_000, 100, cells)
+  Table.new(kinds * repeats, 100, cells)
+}
+
+fn turned(table: Table) -> Table {
+  cells = table.cells.map(cell => Cell { row: cell.column, column: cell.row })
+  Table.new(table.column_count, table.row_count, cells)
 }
 
 fn noise() -> Table {
@@ -39,7 +44,12 @@ fn seconds_for(name: Str, table: Table, least_blocks: Int) -> F64 {
 
 fn main() {
   limit = 6.0 * seconds_for("noise", noise(), 1)
-  if seconds_for("repeated rows", repeated_rows(), 50_000) > limit {
-    fail Wrong { what: "repeated rows took over six times as long as noise" }
+  for (kinds, repeats) in [(500, 40), (1000, 20)] {
+    table = repeated_rows(kinds, repeats)
+    rows = seconds_for("{kinds} kinds of row", table, 50 * kinds)
+    columns = seconds_for("{kinds} kinds of column", turned(table), 50 * kinds)
+    if max(rows, columns) > limit {
+      fail Wrong { what: "that's over six times as long as noise" }
+    }
   }
 }
