@@ -6,8 +6,8 @@ part proofs/lengths
 // would depend on its order, and renumbering the groups could pass for an improvement.
 internal type Microbits = Int where it >= 0
 
-const microbits_per_bit = 1_000_000.0
-const ln_2 = F64(2.0).ln()
+internal const microbits_per_bit = 1_000_000.0
+internal const ln_2 = F64(2.0).ln()
 
 // The length of a table's description, in its three parts.
 pub type Length {

@@ -3,7 +3,7 @@
 
 import ./blocks { Blocks, total_length }
 import ./groupings { Grouping }
-import ./lengths { cells_length, count_length, share_length, sizes_length }
+import ./lengths { cells_length, count_length, ln_2, microbits_per_bit, share_length, sizes_length }
 import ./tables { Axis }
 
 type Merge { first: Int, second: Int, saving: Int }
@@ -48,22 +48,54 @@ fn worthwhile_merges(blocks: Blocks, axis: Axis) -> List<Merge> {
   // This looks at every pair of groups, so it saves the logarithms that it can. Overheads depend
   // only on a group's size, and many pairs add up to the same one.
   var overheads = Map<Int, Int>()
-  apart = List.filled_by(count, group => {
-    overhead(blocks, axis, grouping.sizes[group]) + cells_as_one(blocks, axis, [group])
-  })
+  own_overheads = grouping.sizes.map(size => overhead(blocks, axis, size))
+  own_cells = List.filled_by(count, group => cells_as_one(blocks, axis, [group]))
+  profiles = List.filled_by(count, group => Profile.of(blocks, axis, group))
 
   var merges = List<Merge>()
   for first in 0..count {
     for second in first + 1..count {
       size = grouping.sizes[first] + grouping.sizes[second]
-      together = overheads.get_or_insert_by(size, () => overhead(blocks, axis, size))
-        + cells_as_one(blocks, axis, [first, second])
-      saving = one_less + apart[first] + apart[second] - together
-      if saving > 0 { merges.push(Merge { first, second, saving }) }
+
+      // A merge gains by having one group less to describe, and loses by mixing their cells.
+      gain = one_less
+        + own_overheads[first]
+        + own_overheads[second]
+        - overheads.get_or_insert_by(size, () => overhead(blocks, axis, size))
+      if least_loss(profiles[first], profiles[second]) > F64(gain) { continue }
+      loss = cells_as_one(blocks, axis, [first, second]) - own_cells[first] - own_cells[second]
+      if gain > loss { merges.push(Merge { first, second, saving: gain - loss }) }
     }
   }
 
   merges.sorted_by(merge => -merge.saving)
+}
+
+// A group's size, and the square roots of how many filled and empty cells a member has, on average,
+// in each of its blocks.
+type Profile { size: F64, roots: List<F64> }
+
+fn Profile.of(blocks: Blocks, axis: Axis, group: Int) -> Profile {
+  size = blocks.grouping(axis).sizes[group]
+  var roots = List<F64>()
+  for crossing, width in blocks.grouping(axis.other).sizes {
+    filled = blocks.filled_at(axis, group, crossing)
+    for count in [filled, size * width - filled] { roots.push((F64(count) / F64(size)).sqrt()) }
+  }
+
+  Profile { size: F64(size), roots }
+}
+
+// Merging two groups adds at least this much to their cells' length, since relative entropy is
+// never below the squared Hellinger distance. It takes no logarithms, and rules out most pairs.
+fn least_loss(a: Profile, b: Profile) -> F64 {
+  var distance = 0.0
+  for at, root in a.roots {
+    gap = root - b.roots[at]
+    distance += gap * gap
+  }
+
+  distance * a.size * b.size / (a.size + b.size) / ln_2 * microbits_per_bit
 }
 
 // The length of the memberships and the blocks' counts, for a group of this size.

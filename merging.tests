@@ -1,4 +1,4 @@
-import ./samples { cut, grouped, plant }
+import ./samples { cut, drawn, grouped, plant }
 
 type Label = Int where 0 <= it < 3
 
@@ -70,4 +70,32 @@ test "the last two groups can be merged" {
   var blocks = cut(plant(1, [20], [20], (_, _) => 0.5).table, halves, halves)
   expect merge_alike(edit blocks, :rows) and merge_alike(edit blocks, :columns)
   expect blocks.rows.count() == 1 and blocks.columns.count() == 1
+}
+
+type Height = Int where 1 <= it <= 300
+type Chance = Int where 0 <= it < 6
+
+test "the quick bound on a merge's loss is never above the real loss" (
+  seed: u8,
+  heights: [Height; 2],
+  chances: [[Chance; 3]; 2],
+) {
+  // The bound is closest where a small empty block meets a large sparse one.
+  planted = plant(seed, heights, [1, 7, 40], (r, c) => {
+    [0.0, 0.002, 0.05, 0.5, 0.99, 1.0][chances[r][c]]
+  })
+
+  blocks = cut(planted.table, planted.rows, planted.columns)
+  joined = blocks.with_grouping(:rows, Grouping.whole(planted.rows.size))
+  bound = least_loss(Profile.of(blocks, :rows, 0), Profile.of(blocks, :rows, 1))
+
+  // The two lengths have 18 terms between them, each rounded by up to a half.
+  expect bound <= F64(joined.length.cells - blocks.length.cells) + 9.0
+}
+
+test "the quick bound is near enough to rule out groups that differ" {
+  // Mixing a full row and an empty one costs 2 bits a column, and the bound is log2(e) of them.
+  blocks = cut(drawn(["####", "...."]), [0, 1], [0, 0, 0, 0])
+  bound = least_loss(Profile.of(blocks, :rows, 0), Profile.of(blocks, :rows, 1))
+  expect bound.round() == 5_770_780.0
 }
