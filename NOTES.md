@@ -6,6 +6,17 @@
   in pure noise. This package pays for both, and so finds fewer groups in small or faint tables.
 - **What if splitting the most mixed group doesn't help?** The next most mixed is tried, and so on,
   since one large noisy group would otherwise hide every other block.
+- **Should the search look past a split that doesn't pay?** SPEC.md says to keep a split only if it
+  shortens the description, so groups that only pay after many splits can be missed. One table of
+  1,000 kinds of row, each repeated 20 times, gets only a handful of groups, while a similar one
+  gets 700 and is 30% shorter. Keeping a run of splits that pays as a whole could find them, but
+  would bend that rule and take longer.
+- **Should empty rows and columns be free?** Each costs time and memory, so raw ids with wide gaps
+  can run the caller out of memory, with no `TableError`. The alternative is a much lower limit on a
+  side, or groupings that list only the lines in use, which would change `group_of`.
+- **Should regrouping stop early once it saves very little?** It goes on while it saves anything, so
+  a table that changes gradually, such as a diagonal band, takes time that grows much faster than
+  its cells. Stopping early would be faster, and leave the description a little longer.
 
 ## Rules that must always hold
 1. Every row and every column is in exactly one group, and no group is empty.
