@@ -1,24 +1,10 @@
 # Notes
 
 ## Open questions about the spec
-- **What does describing the groups cost?** SPEC.md doesn't say. The usual method for this job
-  (cross-associations) pays for the groups' sizes but not for who is in them, and so finds groups
-  in pure noise. This package pays for both, and so finds fewer groups in small or faint tables.
-- **What if splitting the most mixed group doesn't help?** The next most mixed is tried, and so on,
-  since one large noisy group would otherwise hide every other block.
-- **Should the search look past a split that doesn't pay?** SPEC.md says to keep a split only if it
-  shortens the description, so groups that only pay after many splits can be missed. One table of
-  1,000 kinds of row, each repeated 20 times, gets only a handful of groups, while a similar one
-  gets 700 and is 30% shorter. Keeping a run of splits that pays as a whole could find them, but
-  would bend that rule and take longer.
-- **Should empty rows and columns be free?** Each costs time and memory, so raw ids with wide gaps
-  can run the caller out of memory, with no `TableError`. The alternative is a much lower limit on a
-  side, or groupings that list only the lines in use, which would change `group_of`.
-- **Should regrouping stop early once it saves very little?** It goes on while it saves anything, so
-  a table that changes gradually, such as a diagonal band, takes time that grows much faster than
-  its cells. Stopping early would be faster, and leave the description a little longer.
+None.
 
 ## Rules that must always hold
+They hold for a steered answer too.
 1. Every row and every column is in exactly one group, and no group is empty.
 2. A block's count is the number of filled cells in it, so the counts add up to the table's.
 3. A split is kept only if it shortens the total description, with the groups' own cost included.
@@ -26,6 +12,9 @@
 5. A cell that's reported as surprising really does break its block's pattern, and no cell that's
    left out is more surprising.
 6. The table is the one that I gave: no filled cell is lost, invented or counted twice.
+7. On a held side, two labelled lines share a group exactly when they share a label, and there are
+   as many groups as labels.
+8. No side has more groups than its limit.
 
 ## Other rules that a user would notice
 - Row groups are numbered from the most filled cells to the fewest. Each column group is placed by
@@ -37,3 +26,17 @@
 - Surprises that tie are listed by row and then by column.
 - A block that's exactly half full has no pattern to break, so it has no surprises.
 - A table may have no rows or no columns, and then has no groups on that side.
+- If splitting the most mixed group doesn't help, the next most mixed is tried. A split that doesn't
+  pay is never kept, even if later ones would make up for it.
+- Regrouping goes on while it saves anything, however little.
+- Labels are a start or are held. Only which lines share a label matters, and not its value.
+- In a start, the lines with no label begin as one more group, and a side with no list begins as one
+  group. The beginning groups come back if the search finds nothing shorter.
+- On a held side, a line with no label joins the group that regrouping chooses for it.
+- If the answer without limits meets them, it's the answer with them too. A start may have more
+  groups than its limit.
+- With nothing held, the answer is never longer than one block. If the beginning groups meet the
+  limits and every held line has a label, it's never longer than they are.
+- Steering is refused for a list of the wrong length, a limit below 1, a held side that has lines
+  but no label, a held side with more groups than its limit, or labels that would begin with more
+  than 10 million blocks.
