@@ -1,7 +1,8 @@
 // Sorts the rows and columns of a sparse yes-or-no table into matching blocks, choosing both group
 // counts by how briefly the table can be described.
 //
-// Make a Table from its filled cells, and pass it to `cluster`.
+// Make a Table from its filled cells, and pass it to `cluster`, or to `cluster_with` to steer the
+// groups.
 
 pub module
 
@@ -9,7 +10,8 @@ import ./arranging { arrange }
 import ./blocks { Blocks }
 import ./groupings
 import ./lengths
-import ./search { shorten }
+import ./search { shorten, shorten_from_start }
+import ./steering { max_first_blocks }
 import ./surprises { has_the_top, is_ranked, is_true_of, most_surprising }
 import ./tables
 
@@ -17,6 +19,10 @@ pub type Table = tables.Table
 pub type Cell = tables.Cell
 pub type TableError = tables.TableError
 pub type Side = tables.Side
+pub type Axis = tables.Axis
+pub type Steering = steering.Steering
+pub type Labels = steering.Labels
+pub type SteeringError = steering.SteeringError
 pub type Grouping = groupings.Grouping
 pub type Block = blocks.Block
 pub type Length = lengths.Length
@@ -52,6 +58,24 @@ pub fn cluster(take table: Table) -> Clustering {
   ungrouped_length = found.length
   shorten(edit found)
   Clustering { found: arrange(found), ungrouped_length }
+}
+
+// Groups a table's rows and columns, steering either side or both. The same table and steering
+// always get the same answer.
+pub fn cluster_with(
+  take table: Table,
+  rows: Steering = Steering {},
+  columns: Steering = Steering {},
+) -> Clustering fails SteeringError {
+  first_rows = rows.first_groups(:rows, table.row_count)
+  first_columns = columns.first_groups(:columns, table.column_count)
+  if first_rows.count() * first_columns.count() > max_first_blocks {
+    fail :too_many_blocks(first_rows.count(), first_columns.count())
+  }
+
+  var found = Blocks.of(Frozen.of(table), first_rows, first_columns)
+  shorten_from_start(edit found)
+  Clustering { found: arrange(found), ungrouped_length: Blocks.whole(found.table).length }
 }
 
 pub fn Clustering.table(self) -> read Table { @found.table }

@@ -7,6 +7,14 @@ import ./regrouping { is_regrouped, regroup_once, regrouping_helps }
 import ./splitting { Reach, Strip, split_by_counts, split_by_pattern }
 import ./tables { Axis }
 
+// Searches from groups that a caller chose. Unlike the search's own, those may need settling even
+// if no split helps, and may lead to a dead end that's longer than one block.
+internal fn shorten_from_start(edit blocks: Blocks) {
+  settle(edit blocks)
+  shorten(edit blocks)
+  if blocks.keep_if_shorter(Blocks.whole(blocks.table)) { shorten(edit blocks) }
+}
+
 // Splits, regroups and merges until no split that's tried shortens the description.
 internal fn shorten(edit blocks: Blocks) {
   claim total_length(blocks) < total_length(old blocks) or identical(blocks, old blocks)
