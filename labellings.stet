@@ -18,3 +18,12 @@ internal fn Labelling.of(labels: [Int?]) -> Labelling {
 
   Labelling { grouping: Grouping.of(numbers, distinct.size + 1), label_count: distinct.size }
 }
+
+// Labels every line by the group that it's in.
+internal fn Labelling.of_groups(take grouping: Grouping) -> Labelling {
+  Labelling { label_count: grouping.count(), grouping }
+}
+
+internal fn Labelling.is_labelled(self, line: Int) -> Bool {
+  @grouping.group_of[line] < @label_count
+}

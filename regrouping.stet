@@ -2,13 +2,14 @@
 
 import ./blocks { Blocks, total_length }
 import ./groupings { Grouping }
+import ./rules { Rule, Rules }
 import ./tables { Axis }
 
 // Regroups the rows and the columns in turn, until neither shortens the description.
 internal fn regroup(edit blocks: Blocks) {
   claim total_length(blocks) <= total_length(old blocks)
   claim identical(blocks.table, old blocks.table)
-  claim is_regrouped(blocks)
+  claim is_regrouped(blocks, Rules {})
 
   loop {
     decreases total_length(blocks)
@@ -20,8 +21,8 @@ internal fn regroup(edit blocks: Blocks) {
 }
 
 // Regroups one axis, and says whether that shortened the description. If not, nothing changes.
-internal fn regroup_once(edit blocks: Blocks, axis: Axis) -> Bool {
-  claim result == regrouping_helps(old blocks, axis)
+internal fn regroup_once(edit blocks: Blocks, axis: Axis, rule: Rule = :free) -> Bool {
+  claim result == regrouping_helps(old blocks, axis, rule)
   claim if result {
     total_length(blocks) < total_length(old blocks)
   } else {
@@ -30,24 +31,26 @@ internal fn regroup_once(edit blocks: Blocks, axis: Axis) -> Bool {
 
   claim identical(blocks.table, old blocks.table)
 
-  candidate = regrouped(blocks, axis) else return false
+  candidate = regrouped(blocks, axis, rule) else return false
   blocks.keep_if_shorter(candidate)
 }
 
 // Regrouping again wouldn't shorten the description, on either axis.
-internal spec fn is_regrouped(blocks: Blocks) -> Bool {
-  not regrouping_helps(blocks, :rows) and not regrouping_helps(blocks, :columns)
+internal spec fn is_regrouped(blocks: Blocks, rules: Rules) -> Bool {
+  not regrouping_helps(blocks, :rows, rules.rows)
+    and not regrouping_helps(blocks, :columns, rules.columns)
 }
 
-internal spec fn regrouping_helps(blocks: Blocks, axis: Axis) -> Bool {
-  regrouped(blocks, axis) is some(candidate) and total_length(candidate) < total_length(blocks)
+internal spec fn regrouping_helps(blocks: Blocks, axis: Axis, rule: Rule) -> Bool {
+  regrouped(blocks, axis, rule) is some(candidate)
+    and total_length(candidate) < total_length(blocks)
 }
 
 // Moves each line of one axis to its cheapest group. Returns none if they're all there already.
-fn regrouped(blocks: Blocks, axis: Axis) -> Blocks? {
+fn regrouped(blocks: Blocks, axis: Axis, rule: Rule) -> Blocks? {
   grouping = blocks.grouping(axis)
   if grouping.count() < 2 { return none }
-  labels = cheapest_groups(blocks, axis)
+  labels = cheapest_groups(blocks, axis, rule)
   if labels == grouping.group_of { return none }
   blocks.with_grouping(axis, Grouping.of(labels, grouping.count()))
 }
@@ -81,13 +84,14 @@ fn Prices.of(blocks: Blocks, axis: Axis) -> Prices {
   Prices { empty_line, filled_cell }
 }
 
-// Returns the cheapest group for each line. In a tie, a line stays where it is.
-simd fn cheapest_groups(blocks: Blocks, axis: Axis) -> List<Int> {
+// Returns the cheapest group for each line that may move. In a tie, a line stays where it is.
+simd fn cheapest_groups(blocks: Blocks, axis: Axis, rule: Rule = :free) -> List<Int> {
   prices = Prices.of(blocks, axis)
   lines = blocks.table.lines(axis)
   crossing_of = blocks.grouping(axis.other).group_of
   var labels = copy blocks.grouping(axis).group_of, costs = copy prices.empty_line
   for line in 0..labels.size {
+    if not rule.lets_move(line) { continue }
     costs.copy_from(prices.empty_line)
     for position in lines.filled_in(line) {
       add_to(edit costs, prices.filled_cell[crossing_of[position]])

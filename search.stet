@@ -1,29 +1,42 @@
 // Looks for the groupings that describe a table most briefly.
 
 import ./blocks { Blocks, total_length }
+import ./labellings { Labelling }
 import ./lengths { cells_length }
 import ./merging { merge_alike }
 import ./regrouping { is_regrouped, regroup_once, regrouping_helps }
+import ./rules { Rules }
 import ./splitting { Reach, Strip, split_by_counts, split_by_pattern }
 import ./tables { Axis }
 
 // Searches from groups that a caller chose. Unlike the search's own, those may need settling even
 // if no split helps, and may lead to a dead end that's longer than one block.
 internal fn shorten_from_start(edit blocks: Blocks) {
+  fit_other_side(edit blocks)
   settle(edit blocks)
   shorten(edit blocks)
   if blocks.keep_if_shorter(Blocks.whole(blocks.table)) { shorten(edit blocks) }
 }
 
+// If only one side is divided, searches the other with that one held. Against a single group, lines
+// differ only in how full they are, so settling would merge most of the caller's groups at once.
+fn fit_other_side(edit blocks: Blocks) {
+  if blocks.rows.count() > 1 and blocks.columns.count() == 1 {
+    shorten(edit blocks, Rules { rows: :held(Labelling.of_groups(blocks.rows)) })
+  } else if blocks.columns.count() > 1 and blocks.rows.count() == 1 {
+    shorten(edit blocks, Rules { columns: :held(Labelling.of_groups(blocks.columns)) })
+  }
+}
+
 // Splits, regroups and merges until no split that's tried shortens the description.
-internal fn shorten(edit blocks: Blocks) {
+internal fn shorten(edit blocks: Blocks, rules: Rules = Rules {}) {
   claim total_length(blocks) < total_length(old blocks) or identical(blocks, old blocks)
   claim identical(blocks.table, old blocks.table)
-  claim is_regrouped(blocks) or identical(blocks, old blocks)
+  claim is_regrouped(blocks, rules) or identical(blocks, old blocks)
 
   loop {
     // Each round that keeps a split ends by settling.
-    invariant is_regrouped(blocks) or identical(blocks, old blocks)
+    invariant is_regrouped(blocks, rules) or identical(blocks, old blocks)
     invariant total_length(blocks) < total_length(old blocks) or identical(blocks, old blocks)
     decreases total_length(blocks)
 
@@ -33,20 +46,20 @@ internal fn shorten(edit blocks: Blocks) {
     for (axis, group) in most_mixed_first(blocks) {
       invariant total_length(blocks) < before or identical(blocks, start)
 
-      try_split(edit blocks, axis, group)
+      try_split(edit blocks, axis, group, rules)
     }
 
     if blocks.length.total() == before { return }
-    settle(edit blocks)
+    settle(edit blocks, rules)
   }
 }
 
 // Regroups and merges until neither shortens the description. Merging is tried in every round, as
 // two groups that are nearly alike would otherwise trade members for a long time.
-fn settle(edit blocks: Blocks) {
+fn settle(edit blocks: Blocks, rules: Rules = Rules {}) {
   claim total_length(blocks) <= total_length(old blocks)
   claim identical(blocks.table, old blocks.table)
-  claim is_regrouped(blocks)
+  claim is_regrouped(blocks, rules)
 
   loop {
     decreases total_length(blocks)
@@ -56,23 +69,27 @@ fn settle(edit blocks: Blocks) {
     for at, axis in Axis.all {
       invariant total_length(blocks) < before
         or (identical(blocks, start)
-          and every done in Axis.all[..at] { not regrouping_helps(start, done) })
+          and every done in Axis.all[..at] { not regrouping_helps(start, done, rules.on(done)) })
 
-      _ = regroup_once(edit blocks, axis)
-      _ = merge_alike(edit blocks, axis)
+      _ = regroup_once(edit blocks, axis, rules.on(axis))
+      if rules.on(axis) is not :held(_) { _ = merge_alike(edit blocks, axis) }
     }
 
     if blocks.length.total() == before { return }
   }
 }
 
-// Splits a group, if that shortens the total description.
-fn try_split(edit blocks: Blocks, axis: Axis, group: Int) {
+// Splits a group, if the rules allow it and it shortens the total description.
+fn try_split(edit blocks: Blocks, axis: Axis, group: Int, rules: Rules = Rules {}) {
   claim total_length(blocks) < total_length(old blocks) or identical(blocks, old blocks)
   claim identical(blocks.table, old blocks.table)
 
+  if rules.on(axis) is :held(_) { return }
   strip = Strip.of(blocks, axis, group)
   if split_by_counts(blocks, strip) is some(split) and blocks.keep_if_shorter(split) { return }
+
+  // A pattern divides crossing groups too.
+  if rules.on(axis.other) is :held(_) { return }
   for reach in Reach.all {
     if split_by_pattern(blocks, strip, reach) is some(split) and blocks.keep_if_shorter(split) {
       return

@@ -1,3 +1,4 @@
+import ./rules { Rule }
 import ./samples { Market, Planted, cut, drawn, plant, same_groups }
 import ./tables { Cell, Table }
 
@@ -134,4 +135,35 @@ test "shops are told apart however their sales are skewed" (
 ) {
   market = Market { shops, customers: 300, products: 100, basket: 3, skew: F64(skew) }
   expect market.share_told_apart(searched(market.sales(seed)).rows) > 0.95
+}
+
+fn holding(axis: Axis, labels: [Int?]) -> Rules {
+  rule = Rule.held(Labelling.of(labels))
+  if axis is :rows { Rules { rows: rule } } else { Rules { columns: rule } }
+}
+
+test "a held side isn't split, merged or regrouped, and the other is searched" {
+  // Kinds 0 and 1 share a group, kind 2 is cut in half, and the first line is in the wrong group.
+  planted = plant(each(0..3), [20, 20, 20], [20, 20, 20], (r, c) => diagonal(r, c, 0.9, 0.05))
+  axis = each(Axis.all)
+  kinds = if axis is :rows { planted.rows } else { planted.columns }
+  var labels = List.filled_by(60, line => some(if kinds[line] < 2 { 0 } else { 1 + line % 2 }))
+  labels[0] = if kinds[0] < 2 { 1 } else { 0 }
+  held = Labelling.of(labels).grouping
+  var blocks = Blocks.whole(Frozen.of(planted.table)).with_grouping(axis, held)
+  shorten(edit blocks, holding(axis, labels))
+  expect blocks.grouping(axis) == held
+  crossing_kinds = if axis is :rows { planted.columns } else { planted.rows }
+  expect same_groups(blocks.grouping(axis.other).group_of, crossing_kinds.map(kind => kind / 2))
+}
+
+test "a start on one side is used to divide the other, before it's judged" {
+  planted =
+    plant(each(0..3), List.filled(6, 10), List.filled(6, 10), (r, c) => diagonal(r, c, 0.9, 0.05))
+  var blocks = cut(planted.table, planted.rows, List.filled(60, 0))
+  shorten_from_start(edit blocks)
+
+  // Groups that had been merged and found again would have other numbers.
+  expect blocks.rows.group_of == planted.rows
+  expect same_groups(blocks.columns.group_of, planted.columns)
 }
