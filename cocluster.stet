@@ -10,8 +10,10 @@ import ./arranging { arrange }
 import ./blocks { Blocks }
 import ./groupings
 import ./lengths
-import ./search { shorten, shorten_from_start }
-import ./steering { max_first_blocks }
+import ./rules { Rules }
+import ./search { shorten }
+import ./steered { search_from }
+import ./steering { Plan, max_first_blocks }
 import ./surprises { has_the_top, is_ranked, is_true_of, most_surprising }
 import ./tables
 
@@ -33,6 +35,9 @@ pub type Clustering {
   found: Blocks,
   // The length of the table's description as one block, to compare with `length()`.
   pub readonly ungrouped_length: Length,
+  // The label of each group, or none if that side wasn't held.
+  pub readonly row_labels: List<Int>? = none,
+  pub readonly column_labels: List<Int>? = none,
 }
 
 // Groups a table's rows and columns. The same table always gets the same answer.
@@ -67,15 +72,20 @@ pub fn cluster_with(
   rows: Steering = Steering {},
   columns: Steering = Steering {},
 ) -> Clustering fails SteeringError {
-  first_rows = rows.first_groups(:rows, table.row_count)
-  first_columns = columns.first_groups(:columns, table.column_count)
-  if first_rows.count() * first_columns.count() > max_first_blocks {
-    fail :too_many_blocks(first_rows.count(), first_columns.count())
+  row_plan = Plan.of(rows, :rows, table.row_count)
+  column_plan = Plan.of(columns, :columns, table.column_count)
+  if row_plan.group_count() * column_plan.group_count() > max_first_blocks {
+    fail :too_many_blocks(row_plan.group_count(), column_plan.group_count())
   }
 
-  var found = Blocks.of(Frozen.of(table), first_rows, first_columns)
-  shorten_from_start(edit found)
-  Clustering { found: arrange(found), ungrouped_length: Blocks.whole(found.table).length }
+  first = Blocks.of(Frozen.of(table), row_plan.first, column_plan.first)
+  found = arrange(search_from(first, Rules { rows: row_plan.rule, columns: column_plan.rule }))
+  Clustering {
+    ungrouped_length: Blocks.whole(found.table).length,
+    row_labels: rows.held_labels(found.rows),
+    column_labels: columns.held_labels(found.columns),
+    found,
+  }
 }
 
 pub fn Clustering.table(self) -> read Table { @found.table }

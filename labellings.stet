@@ -1,4 +1,4 @@
-// Turns the labels that a caller gives one side into groups.
+// Turns the labels that a caller gives one side into groups, and back again.
 
 import ./groupings { Grouping }
 
@@ -26,4 +26,14 @@ internal fn Labelling.of_groups(take grouping: Grouping) -> Labelling {
 
 internal fn Labelling.is_labelled(self, line: Int) -> Bool {
   @grouping.group_of[line] < @label_count
+}
+
+// Returns each group's label. Each group has to have a labelled member, and no two that differ.
+internal fn label_of_each(grouping: Grouping, labels: [Int?]) -> List<Int> {
+  var label_of = List.filled(grouping.count(), 0)
+  for line, entry in labels {
+    if entry is some(label) { label_of[grouping.group_of[line]] = label }
+  }
+
+  label_of
 }

@@ -2,6 +2,7 @@
 
 import ./blocks { Blocks, total_length }
 import ./groupings { Grouping }
+import ./labellings { Labelling }
 import ./rules { Rule, Rules }
 import ./tables { Axis }
 
@@ -55,6 +56,14 @@ fn regrouped(blocks: Blocks, axis: Axis, rule: Rule) -> Blocks? {
   blocks.with_grouping(axis, Grouping.of(labels, grouping.count()))
 }
 
+// Sends each line with no label from the last group, where they begin, to its cheapest labelled
+// one. So the prices are those of the labelled lines alone.
+internal fn place_unlabelled(edit blocks: Blocks, axis: Axis, labelling: Labelling) {
+  if blocks.grouping(axis).count() == labelling.label_count { return }
+  labels = cheapest_groups(blocks, axis, :held(labelling))
+  blocks = blocks.with_grouping(axis, Grouping.of(labels, labelling.label_count))
+}
+
 // What a line would cost in each group, in bits, at the blocks' present densities.
 type Prices {
   // The price of a line with no filled cells, with that of saying which group it's in.
@@ -84,11 +93,13 @@ fn Prices.of(blocks: Blocks, axis: Axis) -> Prices {
   Prices { empty_line, filled_cell }
 }
 
-// Returns the cheapest group for each line that may move. In a tie, a line stays where it is.
+// Returns the cheapest group for each line that may move. In a tie, a line stays where it is, or if
+// it may not, takes the first.
 simd fn cheapest_groups(blocks: Blocks, axis: Axis, rule: Rule = :free) -> List<Int> {
   prices = Prices.of(blocks, axis)
   lines = blocks.table.lines(axis)
   crossing_of = blocks.grouping(axis.other).group_of
+  choices = if rule is :held(labelling) { labelling.label_count } else { prices.empty_line.size }
   var labels = copy blocks.grouping(axis).group_of, costs = copy prices.empty_line
   for line in 0..labels.size {
     if not rule.lets_move(line) { continue }
@@ -97,8 +108,8 @@ simd fn cheapest_groups(blocks: Blocks, axis: Axis, rule: Rule = :free) -> List<
       add_to(edit costs, prices.filled_cell[crossing_of[position]])
     }
 
-    var cheapest = labels[line], lowest = costs[cheapest]
-    for group, cost in costs {
+    var cheapest = if labels[line] < choices { labels[line] } else { 0 }, lowest = costs[cheapest]
+    for group, cost in costs[..choices] {
       if cost < lowest { (cheapest, lowest) = (group, cost) }
     }
 

@@ -1,32 +1,12 @@
 // Looks for the groupings that describe a table most briefly.
 
 import ./blocks { Blocks, total_length }
-import ./labellings { Labelling }
 import ./lengths { cells_length }
 import ./merging { merge_alike }
 import ./regrouping { is_regrouped, regroup_once, regrouping_helps }
 import ./rules { Rules }
 import ./splitting { Reach, Strip, split_by_counts, split_by_pattern }
 import ./tables { Axis }
-
-// Searches from groups that a caller chose. Unlike the search's own, those may need settling even
-// if no split helps, and may lead to a dead end that's longer than one block.
-internal fn shorten_from_start(edit blocks: Blocks) {
-  fit_other_side(edit blocks)
-  settle(edit blocks)
-  shorten(edit blocks)
-  if blocks.keep_if_shorter(Blocks.whole(blocks.table)) { shorten(edit blocks) }
-}
-
-// If only one side is divided, searches the other with that one held. Against a single group, lines
-// differ only in how full they are, so settling would merge most of the caller's groups at once.
-fn fit_other_side(edit blocks: Blocks) {
-  if blocks.rows.count() > 1 and blocks.columns.count() == 1 {
-    shorten(edit blocks, Rules { rows: :held(Labelling.of_groups(blocks.rows)) })
-  } else if blocks.columns.count() > 1 and blocks.rows.count() == 1 {
-    shorten(edit blocks, Rules { columns: :held(Labelling.of_groups(blocks.columns)) })
-  }
-}
 
 // Splits, regroups and merges until no split that's tried shortens the description.
 internal fn shorten(edit blocks: Blocks, rules: Rules = Rules {}) {
@@ -56,7 +36,7 @@ internal fn shorten(edit blocks: Blocks, rules: Rules = Rules {}) {
 
 // Regroups and merges until neither shortens the description. Merging is tried in every round, as
 // two groups that are nearly alike would otherwise trade members for a long time.
-fn settle(edit blocks: Blocks, rules: Rules = Rules {}) {
+internal fn settle(edit blocks: Blocks, rules: Rules = Rules {}) {
   claim total_length(blocks) <= total_length(old blocks)
   claim identical(blocks.table, old blocks.table)
   claim is_regrouped(blocks, rules)

@@ -1,3 +1,4 @@
+import ./labellings { Labelling }
 import ./rules { Rule }
 import ./samples { Market, Planted, cut, drawn, plant, same_groups }
 import ./tables { Cell, Table }
@@ -155,15 +156,4 @@ test "a held side isn't split, merged or regrouped, and the other is searched" {
   expect blocks.grouping(axis) == held
   crossing_kinds = if axis is :rows { planted.columns } else { planted.rows }
   expect same_groups(blocks.grouping(axis.other).group_of, crossing_kinds.map(kind => kind / 2))
-}
-
-test "a start on one side is used to divide the other, before it's judged" {
-  planted =
-    plant(each(0..3), List.filled(6, 10), List.filled(6, 10), (r, c) => diagonal(r, c, 0.9, 0.05))
-  var blocks = cut(planted.table, planted.rows, List.filled(60, 0))
-  shorten_from_start(edit blocks)
-
-  // Groups that had been merged and found again would have other numbers.
-  expect blocks.rows.group_of == planted.rows
-  expect same_groups(blocks.columns.group_of, planted.columns)
 }

@@ -1,20 +1,24 @@
 // What a caller can ask of each side's groups, and what's refused.
 
 import ./groupings { Grouping }
-import ./labellings { Labelling }
+import ./labellings { Labelling, label_of_each }
+import ./rules { Rule }
 import ./tables { Axis, Side }
 
 // The most blocks that labels can begin with.
 pub const max_first_blocks = 10_000_000
 
 // An entry for each line of one side: its label, or none. Lines with equal labels make a group.
-pub type Labels = start(List<Int?>)
+// - The search begins at a `start`, where the lines with no label are one more group.
+// - `held` groups keep their labelled lines, and each line with no label joins one of them.
+pub type Labels = start(List<Int?>) | held(List<Int?>)
 
 // How to steer one side. `Steering {}` leaves it to the search.
 pub data Steering { labels: Labels? = none }
 
 pub type SteeringError =
   | wrong_length(side: Axis, entries: Int, lines: Int)
+  | no_label(Axis)
   | too_many_blocks(row_groups: Int, column_groups: Int)
 
 SteeringError is Shown {
@@ -23,6 +27,7 @@ SteeringError is Shown {
       :wrong_length(side, entries, lines) => {
         "the table has {lines} {side.name}, but their list of labels has {entries} entries"
       }
+      :no_label(side) => "the {side.name} are held, but none of them has a label"
       :too_many_blocks(row_groups, column_groups) => {
         groups = "{row_groups} row groups by {column_groups} column groups"
         "the labels would begin with {groups}, which is over {max_first_blocks} blocks"
@@ -31,12 +36,32 @@ SteeringError is Shown {
   }
 }
 
-// Checks one side's steering, and returns the groups that it begins with.
-internal fn Steering.first_groups(self, side: Axis, line_count: Side) -> Grouping {
-  :start(labels) = @labels else return Grouping.whole(line_count)
-  if labels.size != line_count {
-    fail SteeringError.wrong_length(side, labels.size, line_count)
-  }
+// One side's steering, once it's been checked.
+internal data Plan { first: Grouping, rule: Rule }
 
-  Labelling.of(labels).grouping
+internal fn Plan.of(steering: Steering, side: Axis, line_count: Side) -> Plan fails SteeringError {
+  labels = steering.labels else return Plan { first: Grouping.whole(line_count), rule: :free }
+  entries = labels.entries()
+  if entries.size != line_count { fail :wrong_length(side, entries.size, line_count) }
+  labelling = Labelling.of(entries)
+  if labels is :start(_) { return Plan { first: labelling.grouping, rule: :free } }
+  if line_count > 0 and labelling.label_count == 0 { fail :no_label(side) }
+  Plan { first: labelling.grouping, rule: :held(labelling) }
+}
+
+// How many groups the side begins with. On a held side, the lines with no label don't make one.
+internal fn Plan.group_count(self) -> Size {
+  if @rule is :held(labelling) { labelling.label_count } else { @first.count() }
+}
+
+// The label of each group that was found, if the side is held.
+internal fn Steering.held_labels(self, found: Grouping) -> List<Int>? {
+  :held(entries) = @labels else return none
+  label_of_each(found, entries)
+}
+
+fn Labels.entries(self) -> [Int?] {
+  match self {
+    :start(entries) | :held(entries) => entries
+  }
 }

@@ -20,6 +20,8 @@ fn table_a() -> Table { table_of(8, 6, is_in_table_a) }
 
 fn start(take labels: List<Int?>) -> Steering { Steering { labels: :start(labels) } }
 
+fn held(take labels: List<Int?>) -> Steering { Steering { labels: :held(labels) } }
+
 fn bits(found: Clustering) -> Text { found.length().bits().to_fixed(2) }
 
 fn is_same(a: Clustering, b: Clustering) -> Bool {
@@ -52,6 +54,55 @@ test "a start that no one step improves is dropped if it's longer than one block
   lines = start(List.filled_by(32, line => some(Int(line))))
   found = cluster_with(table, lines, lines)
   expect is_same(found, cluster(table))
+}
+
+test "holding the usual groups gives the usual answer, with each group's label" {
+  found = cluster_with(table_a(), held([7, -3, 7, -3, 7, -3, 7, -3]), held([9, 2, 9, 2, 9, 2]))
+  expect is_same(found, cluster(table_a())) and bits(found) == "44.52"
+  expect found.row_labels == [7, -3] and found.column_labels == [9, 2]
+}
+
+test "held groups are measured as they are, even if they're longer than one block" {
+  found = cluster_with(table_a(), held([0, 0, 0, 0, 1, 1, 1, 1]), held([0, 0, 0, 1, 1, 1]))
+  expect found.rows().group_of == [0, 0, 0, 0, 1, 1, 1, 1] and bits(found) == "87.32"
+  expect found.columns().group_of == [1, 1, 1, 0, 0, 0] and found.column_labels == [1, 0]
+  expect [(0, 0), (0, 1), (1, 0), (1, 1)].map(((r, c)) => found.block(r, c).filled) == [7, 6, 6, 6]
+}
+
+test "the side that isn't held is searched, and has no labels" {
+  found = cluster_with(table_a(), columns: held([0, 1, 0, 1, 2, 1]))
+  expect found.columns().group_of == [0, 2, 0, 2, 1, 2] and found.column_labels == [0, 2, 1]
+  expect found.rows().group_of == [0, 1, 0, 1, 0, 1, 0, 1] and found.row_labels is none
+  expect bits(found) == "54.45"
+
+  across = cluster_with(table_a(), columns: held([0, 0, 0, 1, 1, 1]))
+  expect across.rows().count() == 1 and bits(across) == "69.34"
+}
+
+test "a new row joins the held group that it's most like" {
+  table = table_of(9, 6, (r, c) => if r == 8 { c == 1 or c == 3 } else { is_in_table_a(r, c) })
+  found = cluster_with(table, held([7, -3, 7, -3, 7, -3, 7, -3, none]), held([9, 2, 9, 2, 9, 2]))
+  expect found.rows().group_of == [1, 0, 1, 0, 1, 0, 1, 0, 0] and found.row_labels == [-3, 7]
+  expect bits(found) == "51.51"
+  expect found.surprises(9).map(each => (each.cell.row, each.cell.column, each.is_filled))
+    == [(8, 5, false), (2, 5, true)]
+}
+
+test "lines with no label make no new group, however well that would pay" {
+  found = cluster_with(table_a(), held([3, none, 3, none, 3, none, 3, none]))
+  expect found.rows().sizes == [8] and found.row_labels == [3]
+}
+
+test "a side with no lines can be held" {
+  found = cluster_with(Table.new(0, 3, []), held([]), held([5, 5, 6]))
+  expect found.rows().count() == 0 and found.row_labels == []
+  expect found.columns().group_of == [0, 0, 1] and found.column_labels == [5, 6]
+}
+
+test "a held side with no label at all is refused" {
+  expect cluster_with(table_a(), held(List.filled(8, none))) fails :no_label(:rows)
+  expect "{SteeringError.no_label(:columns)}"
+    == "the columns are held, but none of them has a label"
 }
 
 test "a list of the wrong length is refused" {
