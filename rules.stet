@@ -3,8 +3,11 @@
 import ./labellings { Labelling }
 import ./tables { Axis }
 
+// The most groups that a side can have.
+internal type Limit = Int where it >= 1
+
 // A held side keeps its labelled lines where they are, and is never split or merged.
-internal type Rule = free | held(Labelling)
+internal type Rule = free | limited(Limit) | held(Labelling)
 
 internal data Rules { rows: Rule = :free, columns: Rule = :free }
 
@@ -17,4 +20,13 @@ internal fn Rules.on(self, axis: Axis) -> read Rule {
 
 internal fn Rule.lets_move(self, line: Int) -> Bool {
   self is not :held(labelling) or not labelling.is_labelled(line)
+}
+
+// Returns how many of the wanted new groups may be added to this many.
+internal fn Rule.room_for(self, wanted: Size, count: Size) -> Size {
+  match self {
+    :free => wanted
+    :limited(limit) => min(wanted, max(limit - count, 0))
+    :held(_) => 0
+  }
 }

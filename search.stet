@@ -64,14 +64,17 @@ fn try_split(edit blocks: Blocks, axis: Axis, group: Int, rules: Rules = Rules {
   claim total_length(blocks) < total_length(old blocks) or identical(blocks, old blocks)
   claim identical(blocks.table, old blocks.table)
 
-  if rules.on(axis) is :held(_) { return }
+  if rules.on(axis).room_for(1, blocks.grouping(axis).count()) == 0 { return }
   strip = Strip.of(blocks, axis, group)
   if split_by_counts(blocks, strip) is some(split) and blocks.keep_if_shorter(split) { return }
 
   // A pattern divides crossing groups too.
-  if rules.on(axis.other) is :held(_) { return }
+  crossing_count = blocks.grouping(axis.other).count()
+  room = rules.on(axis.other).room_for(crossing_count, crossing_count)
+  if room == 0 { return }
   for reach in Reach.all {
-    if split_by_pattern(blocks, strip, reach) is some(split) and blocks.keep_if_shorter(split) {
+    if split_by_pattern(blocks, strip, reach, room) is some(split)
+        and blocks.keep_if_shorter(split) {
       return
     }
   }

@@ -157,3 +157,14 @@ test "a held side isn't split, merged or regrouped, and the other is searched" {
   crossing_kinds = if axis is :rows { planted.columns } else { planted.rows }
   expect same_groups(blocks.grouping(axis.other).group_of, crossing_kinds.map(kind => kind / 2))
 }
+
+test "no split takes either side over its limit" {
+  sizes = List.filled(6, 10)
+  planted = plant(each(0..3), sizes, sizes, (r, c) => diagonal(r, c, 0.9, 0.05))
+  (rows, columns) = each((3, 3), (2, 5), (5, 2), (1, 9))
+  var blocks = Blocks.whole(Frozen.of(planted.table))
+  shorten(edit blocks, Rules { rows: :limited(rows), columns: :limited(columns) })
+
+  // On a diagonal, a group only pays if the other side has one to match.
+  expect blocks.rows.count() == min(rows, columns) and blocks.columns.count() == min(rows, columns)
+}

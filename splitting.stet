@@ -5,7 +5,7 @@ import random
 import ./blocks { Blocks, total_length }
 import ./groupings { Grouping }
 import ./regrouping { regroup, regroup_once }
-import ./tables { Axis }
+import ./tables { Axis, max_side }
 
 // The pattern only has to be near enough for regrouping to take over from it.
 const power_iterations = 16
@@ -77,9 +77,15 @@ fn most_uneven_counts(strip: Blocks) -> List<F64>? {
 // Splits the group together with some that cross it. That finds what counts can't: two blocks of
 // the same size on a diagonal give every row the same count, until the columns are split too. One
 // crossing group may not pay for the split where several do, as when best-sellers have their own.
-internal fn split_by_pattern(blocks: Blocks, strip: Strip, reach: Reach) -> Blocks? {
+internal fn split_by_pattern(
+  blocks: Blocks,
+  strip: Strip,
+  reach: Reach,
+  most_crossings: Size = max_side,
+) -> Blocks? {
   pattern = try strongest_pattern(strip.blocks, reach)
-  crossings = pattern.main_column_groups(strip.blocks, reach.coverage)
+  var crossings = pattern.main_column_groups(strip.blocks, reach.coverage)
+  crossings.truncate(most_crossings)
   columns = crossings.flat_map(crossing => strip.blocks.columns.members(crossing))
   own_halves = try cut_in_two(pattern.rows)
   crossing_halves = try cut_in_two(columns.map(column => pattern.columns[column]))

@@ -125,3 +125,12 @@ test "a pattern's main groups are its strongest, less any that are too sparse to
   expect Pattern { ..pattern, strengths: [1.0, 1.0, 9.0, 1.0] }.main_column_groups(strip, 0.0)
     == [2]
 }
+
+test "a pattern divides no more crossing groups than there's room for" {
+  // Each of the four column groups is half of one kind and half of the other.
+  planted = plant(1, [40, 40], List.filled(8, 10), (r, c) => if r == c % 2 { 0.9 } else { 0.1 })
+  blocks = cut(planted.table, List.filled(80, 0), planted.columns.map(kind => kind / 2))
+  room = each(1..=4)
+  split = split_by_pattern(blocks, Strip.of(blocks, :rows, 0), :wide, room) else panic("no split")
+  expect split.rows.count() == 2 and split.columns.count() == 4 + room
+}
