@@ -12,7 +12,7 @@ import ./groupings
 import ./lengths
 import ./rules { Rules }
 import ./search { shorten }
-import ./steered { search_from }
+import ./steered { steer }
 import ./steering { Plan, max_first_blocks }
 import ./surprises { has_the_top, is_ranked, is_true_of, most_surprising }
 import ./tables
@@ -79,7 +79,7 @@ pub fn cluster_with(
   }
 
   first = Blocks.of(Frozen.of(table), row_plan.first, column_plan.first)
-  found = arrange(search_from(first, Rules { rows: row_plan.rule, columns: column_plan.rule }))
+  found = arrange(steer(first, Rules { rows: row_plan.rule, columns: column_plan.rule }))
   Clustering {
     ungrouped_length: Blocks.whole(found.table).length,
     row_labels: rows.held_labels(found.rows),

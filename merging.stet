@@ -24,14 +24,36 @@ internal fn merge_alike(edit blocks: Blocks, axis: Axis) -> Bool {
   blocks.keep_if_shorter(blocks.with_grouping(axis, merged(blocks.grouping(axis), merges)))
 }
 
-fn merged(grouping: Grouping, merges: [Merge]) -> Grouping {
+// Makes up to `most` of the merges that cost least, even if they lengthen the description. To favor
+// a pattern is to overlook half of what two groups lose just because one is fuller than the other.
+internal fn merge_cheapest(edit blocks: Blocks, axis: Axis, most: Size, favors_pattern: Bool) {
+  var merges = list_merges(blocks, axis, only_worthwhile: false)
+  if favors_pattern {
+    // Against a single crossing group, fullness is all that two groups can differ in.
+    crossing_lines = blocks.grouping(axis.other).group_of.size
+    flat = blocks.with_grouping(axis.other, Grouping.whole(crossing_lines))
+    own = List.filled_by(flat.grouping(axis).count(), group => cells_as_one(flat, axis, [group]))
+    for edit merge in merges {
+      together = cells_as_one(flat, axis, [merge.first, merge.second])
+      merge.saving += (together - own[merge.first] - own[merge.second]) / 2
+    }
+
+    merges.sort_by(merge => -merge.saving)
+  }
+
+  blocks = blocks.with_grouping(axis, merged(blocks.grouping(axis), merges, most))
+}
+
+fn merged(grouping: Grouping, merges: [Merge], most: Size? = none) -> Grouping {
   var label_of = List.filled_by(grouping.count(), group => Int(group))
-  var is_merged = List.filled(grouping.count(), false)
+  var is_merged = List.filled(grouping.count(), false), made = 0
   for merge in merges {
+    if made == most { break }
     if is_merged[merge.first] or is_merged[merge.second] { continue }
     label_of[merge.second] = merge.first
     is_merged[merge.first] = true
     is_merged[merge.second] = true
+    made += 1
   }
 
   Grouping.of(grouping.group_of.map(group => label_of[group]), grouping.count())
@@ -39,6 +61,10 @@ fn merged(grouping: Grouping, merges: [Merge]) -> Grouping {
 
 // Lists the merges that would each shorten the description, with the largest saving first.
 fn worthwhile_merges(blocks: Blocks, axis: Axis) -> List<Merge> {
+  list_merges(blocks, axis, only_worthwhile: true)
+}
+
+fn list_merges(blocks: Blocks, axis: Axis, only_worthwhile: Bool) -> List<Merge> {
   grouping = blocks.grouping(axis)
   count = grouping.count()
   if count < 2 { return [] }
@@ -62,9 +88,11 @@ fn worthwhile_merges(blocks: Blocks, axis: Axis) -> List<Merge> {
         + own_overheads[first]
         + own_overheads[second]
         - overheads.get_or_insert_by(size, () => overhead(blocks, axis, size))
-      if least_loss(profiles[first], profiles[second]) > F64(gain) { continue }
+      if only_worthwhile and least_loss(profiles[first], profiles[second]) > F64(gain) { continue }
       loss = cells_as_one(blocks, axis, [first, second]) - own_cells[first] - own_cells[second]
-      if gain > loss { merges.push(Merge { first, second, saving: gain - loss }) }
+      if gain > loss or not only_worthwhile {
+        merges.push(Merge { first, second, saving: gain - loss })
+      }
     }
   }
 

@@ -99,3 +99,23 @@ test "the quick bound is near enough to rule out groups that differ" {
   bound = least_loss(Profile.of(blocks, :rows, 0), Profile.of(blocks, :rows, 1))
   expect bound.round() == 5_770_780.0
 }
+
+test "the cheapest merges are made even if they lengthen the description, up to the number asked" {
+  rows = ["########........", "######..........", "........########", "...........#####"]
+  table = drawn(List.filled_by(200, row => rows[row / 50]))
+  var blocks = cut(table, List.filled_by(200, row => row / 50), List.filled_by(16, at => Int(at)))
+  expect worthwhile_merges(blocks, :rows).is_empty()
+  most = each(1..=3)
+  merge_cheapest(edit blocks, :rows, most, favors_pattern: false)
+  expect blocks.rows.sizes == if most == 1 { [100, 50, 50] } else { [100, 100] }
+}
+
+test "favoring a pattern merges a sparse group with its full kind, and not with another sparse one" {
+  // The sparse groups lose about 200 bits by mixing, and the first two 260, nearly all by fullness.
+  densities = [[0.26, 0.0], [0.05, 0.0], [0.0, 0.05]]
+  planted = plant(1, [40, 40, 40], [50, 50], (r, c) => densities[r][c])
+  var blocks = cut(planted.table, planted.rows, planted.columns)
+  favors_pattern = each(false, true)
+  merge_cheapest(edit blocks, :rows, 1, favors_pattern)
+  expect blocks.rows.sizes == if favors_pattern { [80, 40] } else { [40, 80] }
+}

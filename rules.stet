@@ -1,5 +1,6 @@
 // What the search may do with each side's groups.
 
+import ./groupings { Grouping }
 import ./labellings { Labelling }
 import ./tables { Axis }
 
@@ -29,4 +30,17 @@ internal fn Rule.room_for(self, wanted: Size, count: Size) -> Size {
     :limited(limit) => min(wanted, max(limit - count, 0))
     :held(_) => 0
   }
+}
+
+// How many groups over its limit a side is.
+internal fn Rule.excess(self, grouping: Grouping) -> Size {
+  if self is :limited(limit) { max(grouping.count() - limit, 0) } else { 0 }
+}
+
+internal fn Rules.without_limits(self) -> Rules {
+  Rules { rows: @rows.without_limit(), columns: @columns.without_limit() }
+}
+
+fn Rule.without_limit(self) -> Rule {
+  if self is :limited(_) { :free } else { self }
 }

@@ -3,13 +3,56 @@
 import ./blocks { Blocks }
 import ./groupings { Grouping }
 import ./labellings { Labelling }
+import ./merging { merge_cheapest }
 import ./regrouping { place_unlabelled }
 import ./rules { Rule, Rules }
 import ./search { settle, shorten }
 import ./tables { Axis }
 
+// Returns the shortest description that's found within the rules.
+internal fn steer(first: Blocks, rules: Rules) -> Blocks {
+  var unlimited = search_from(first, rules.without_limits())
+  if meets_limits(unlimited, rules) { return unlimited }
+
+  // A search that stops at the limits is stuck with its first splits, so it's usually better to go
+  // past them and merge. But that can end up longer, even than the first groups, so both are tried.
+  merge_down(edit unlimited, rules)
+  improve(edit unlimited, rules)
+  within = Blocks.of(
+    first.table,
+    if_allowed(first.rows, rules.rows),
+    if_allowed(first.columns, rules.columns),
+  )
+  var best = search_from(within, rules)
+  _ = best.keep_if_shorter(unlimited)
+  best
+}
+
+fn meets_limits(blocks: Blocks, rules: Rules) -> Bool {
+  rules.rows.excess(blocks.rows) == 0 and rules.columns.excess(blocks.columns) == 0
+}
+
+fn if_allowed(grouping: Grouping, rule: Rule) -> Grouping {
+  if rule.excess(grouping) == 0 { grouping } else { Grouping.whole(grouping.group_of.size) }
+}
+
+// Merges groups until both sides are within their limits.
+fn merge_down(edit blocks: Blocks, rules: Rules) {
+  // Short of groups on both sides, the cheapest merges would join the rare products of different
+  // kinds, and then those kinds' customers could no longer be told apart.
+  favors_pattern = rules.rows.excess(blocks.rows) > 0 and rules.columns.excess(blocks.columns) > 0
+  while not meets_limits(blocks, rules) {
+    rows = rules.rows.excess(blocks.rows)
+    columns = rules.columns.excess(blocks.columns)
+    axis: Axis = if rows >= columns { :rows } else { :columns }
+
+    // Each round prices every pair, so it makes many merges at first, and the last few one by one.
+    merge_cheapest(edit blocks, axis, max(rows, columns).ceil_div(4), favors_pattern)
+  }
+}
+
 // Searches from the first groups, in which a held side's lines with no label are still apart.
-internal fn search_from(take first: Blocks, rules: Rules) -> Blocks {
+fn search_from(take first: Blocks, rules: Rules) -> Blocks {
   var blocks = first
   fit_other_side(edit blocks, rules)
   for axis in Axis.all {

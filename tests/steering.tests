@@ -1,6 +1,7 @@
 // Steers small tables through the package's public calls.
 
 import cocluster { Cell, Clustering, Steering, SteeringError, Table, cluster, cluster_with }
+import random
 
 fn table_of(height: Int, width: Int, is_filled: fn(Int, Int) -> Bool) -> Table {
   var cells = List<Cell>()
@@ -21,6 +22,8 @@ fn table_a() -> Table { table_of(8, 6, is_in_table_a) }
 fn start(take labels: List<Int?>) -> Steering { Steering { labels: :start(labels) } }
 
 fn held(take labels: List<Int?>) -> Steering { Steering { labels: :held(labels) } }
+
+fn at_most(limit: Int) -> Steering { Steering { limit } }
 
 fn bits(found: Clustering) -> Text { found.length().bits().to_fixed(2) }
 
@@ -103,6 +106,91 @@ test "a held side with no label at all is refused" {
   expect cluster_with(table_a(), held(List.filled(8, none))) fails :no_label(:rows)
   expect "{SteeringError.no_label(:columns)}"
     == "the columns are held, but none of them has a label"
+}
+
+// Full blocks of 8, 6 and 4 lines a side, down the diagonal.
+fn block_of(line: Int) -> Int { Int(line >= 8) + Int(line >= 14) }
+
+fn three_blocks() -> Table { table_of(18, 18, (r, c) => block_of(r) == block_of(c)) }
+
+test "limits that the usual answer meets change nothing" {
+  limit = at_most(each(3, 4, Int.max_value()))
+  found = cluster_with(three_blocks(), limit, limit)
+  expect is_same(found, cluster(three_blocks())) and bits(found) == "124.87"
+}
+
+test "limits of two merge the two smaller blocks, even from a start with three" {
+  blocks = List.filled_by(18, line => some(block_of(line)))
+  two = each(at_most(2), Steering { ..start(blocks), limit: 2 })
+  found = cluster_with(three_blocks(), two, two)
+  halves = List.filled(8, 0) + List.filled(10, 1)
+  expect found.rows().group_of == halves and found.columns().group_of == halves
+  expect bits(found) == "174.43"
+}
+
+test "a limit on one side can leave the other with nothing to divide" {
+  found = cluster_with(three_blocks(), at_most(1))
+  expect found.rows().count() == 1 and found.columns().count() == 1 and bits(found) == "315.24"
+}
+
+// A line's kind is its number modulo 10. A quarter of the customers buy four times as much as the
+// rest, nine times in ten of their own kind, and a kind's nth product has a weight of 1/n.
+fn shop(seed: Int) -> Table {
+  var rng = random.new(seed), cells = List<Cell>(), running_weights = List<F64>(), total = 0.0
+  for n in 1..=100 {
+    total += 1.0 / F64(n)
+    running_weights.push(total)
+  }
+
+  for row in 0..5000 {
+    for _ in 0..if row / 10 % 4 == 0 { 20 } else { 5 } {
+      kind = if rng.chance(0.1) { rng.below(10) } else { row % 10 }
+      drawn = rng.float() * total
+      cells.push(Cell {
+        row,
+        column: 10 * running_weights.partition_point(each => each < drawn) + kind,
+      })
+    }
+  }
+
+  Table.new(5000, 1000, cells) catch e { panic("{e}") }
+}
+
+// How many customers are in a group whose commonest kind is their own.
+fn told_apart(found: Clustering) -> Int {
+  var counts = List.filled(found.rows().count(), List.filled(10, 0))
+  for row, group in found.rows().group_of { counts[group][row % 10] += 1 }
+  counts.sum(by_kind => by_kind.max() else panic("there are ten"))
+}
+
+test "a shop's ten kinds of customer are found within a limit of ten" {
+  set_time_limit(120s)
+  columns = each(at_most(10), Steering {})
+  found = cluster_with(shop(each(0..3)), at_most(10), columns)
+  expect found.rows().count() == 10 and told_apart(found) >= 4750
+  expect (found.columns().count() <= 10) == (columns.limit is not none)
+}
+
+test "a limit below 1 is refused" {
+  expect cluster_with(table_a(), columns: at_most(0)) fails :bad_limit(:columns, 0)
+  expect cluster_with(Table.new(0, 0, []), at_most(-1)) fails :bad_limit(:rows, -1)
+  expect "{SteeringError.bad_limit(:columns, 0)}"
+    == "the limit for the columns has to be at least 1, and not 0"
+}
+
+test "a held side with more groups than its limit is refused" {
+  labels = held([0, 1, 0, 1, 2, 1])
+  expect cluster_with(table_a(), columns: Steering { ..labels, limit: 2 }) fails :over_limit(
+    :columns,
+    3,
+    2,
+  )
+  expect "{SteeringError.over_limit(:columns, 3, 2)}"
+    == "the columns are held in 3 groups, which is over their limit of 2"
+
+  // Lines with no label don't count as a group.
+  some_labels = Steering { ..held([0, 1, 0, 1, none, 1]), limit: 2 }
+  expect cluster_with(table_a(), columns: some_labels).columns().group_of == [0, 1, 0, 1, 0, 1]
 }
 
 test "a list of the wrong length is refused" {
