@@ -28,6 +28,10 @@ internal fn Labelling.is_labelled(self, line: Int) -> Bool {
   @grouping.group_of[line] < @label_count
 }
 
+internal fn Labelling.is_mostly_unlabelled(self) -> Bool {
+  @grouping.sizes.get(@label_count) is some(unlabelled) and 2 * unlabelled > @grouping.group_of.size
+}
+
 // Returns each group's label. Each group has to have a labelled member, and no two that differ.
 internal fn label_of_each(grouping: Grouping, labels: [Int?]) -> List<Int> {
   var label_of = List.filled(grouping.count(), 0)

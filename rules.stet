@@ -19,6 +19,13 @@ internal fn Rules.on(self, axis: Axis) -> read Rule {
   }
 }
 
+internal fn Rules.with_rule(self, axis: Axis, take rule: Rule) -> Rules {
+  match axis {
+    :rows => Rules { rows: rule, columns: @columns }
+    :columns => Rules { rows: @rows, columns: rule }
+  }
+}
+
 internal fn Rule.lets_move(self, line: Int) -> Bool {
   self is not :held(labelling) or not labelling.is_labelled(line)
 }

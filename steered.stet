@@ -54,7 +54,7 @@ fn merge_down(edit blocks: Blocks, rules: Rules) {
 // Searches from the first groups, in which a held side's lines with no label are still apart.
 fn search_from(take first: Blocks, rules: Rules) -> Blocks {
   var blocks = first
-  fit_other_side(edit blocks, rules)
+  fit_other_side(edit blocks, if blocks.rows.count() > 1 { :rows } else { :columns }, rules)
   for axis in Axis.all {
     if rules.on(axis) is :held(labelling) { place_unlabelled(edit blocks, axis, labelling) }
   }
@@ -63,14 +63,19 @@ fn search_from(take first: Blocks, rules: Rules) -> Blocks {
   blocks
 }
 
-// If only one side is divided, searches the other with that one held still. Against a single group,
-// lines differ only in how full they are. That's too little to place them by, and settling would
-// merge most of a start's groups at once.
-fn fit_other_side(edit blocks: Blocks, rules: Rules) {
-  if blocks.rows.count() > 1 and blocks.columns.count() == 1 {
-    shorten(edit blocks, Rules { ..rules, rows: :held(Labelling.of_groups(blocks.rows)) })
-  } else if blocks.columns.count() > 1 and blocks.rows.count() == 1 {
-    shorten(edit blocks, Rules { ..rules, columns: :held(Labelling.of_groups(blocks.columns)) })
+// If only this side is divided, searches the other with this one held still. Against a single
+// group, lines differ only in how full they are. That's too little to place them by, and settling
+// would merge most of a start's groups at once.
+fn fit_other_side(edit blocks: Blocks, axis: Axis, rules: Rules) {
+  if blocks.grouping(axis).count() < 2 or blocks.grouping(axis.other).count() != 1 { return }
+  if rules.on(axis.other) is :held(_) { return }
+  if rules.on(axis) is :held(labelling) and labelling.is_mostly_unlabelled() {
+    // A few labelled lines may not pay for any split, so all of the lines are searched afresh.
+    var unsteered = Blocks.whole(blocks.table)
+    shorten(edit unsteered, rules.with_rule(axis, :free))
+    blocks = blocks.with_grouping(axis.other, unsteered.grouping(axis.other))
+  } else {
+    shorten(edit blocks, rules.with_rule(axis, :held(Labelling.of_groups(blocks.grouping(axis)))))
   }
 }
 

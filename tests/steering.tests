@@ -171,6 +171,16 @@ test "a shop's ten kinds of customer are found within a limit of ten" {
   expect (found.columns().count() <= 10) == (columns.limit is not none)
 }
 
+test "a shop's new customers join their own kind, whether most have labels or few do" {
+  set_time_limit(120s)
+  labelled = each(50, 250, 4500)
+  rows = held(List.filled_by(5000, row => if row < labelled { some(row % 10) } else { none }))
+  found = cluster_with(shop(1), rows)
+  labels = found.row_labels else panic("the rows are held")
+  placed = List.filled_by(5000, row => labels[found.rows().group_of[row]] == row % 10)
+  expect 100 * placed[labelled..].count(is_right => is_right) >= 98 * (5000 - labelled)
+}
+
 test "a limit below 1 is refused" {
   expect cluster_with(table_a(), columns: at_most(0)) fails :bad_limit(:columns, 0)
   expect cluster_with(Table.new(0, 0, []), at_most(-1)) fails :bad_limit(:rows, -1)
