@@ -1,3 +1,4 @@
+import ./labellings { Labelling }
 import ./samples { cut, drawn, plant }
 import ./tables { Table }
 
@@ -86,4 +87,35 @@ test "each row goes to a group where a plain count of its bits is lowest, and so
   turned = table.select(:columns, List.filled_by(7, column => Int(column)))
   expect cheapest_groups(cut(turned, blocks.columns.group_of, blocks.rows.group_of), :columns)
     == labels
+}
+
+test "a row with no label goes to the labelled group where a plain count of its bits is lowest" (
+  seed: u8,
+  rows: [Label?; 9],
+  columns: [Label; 7],
+) {
+  labelling = Labelling.of([some(0)] + rows.map(entry => entry.map(label => Int(label))))
+  table = plant(seed, [10], [7], (_, _) => 0.3).table
+  before = cut(table, labelling.grouping.group_of, columns.map(label => Int(label)))
+  var after = copy before
+  place_unlabelled(edit after, :rows, labelling)
+  expect after.rows.count() == labelling.label_count and after.columns == before.columns
+  for row, chosen in after.rows.group_of {
+    if labelling.is_labelled(row) {
+      expect chosen == before.rows.group_of[row]
+      continue
+    }
+
+    for group in 0..labelling.label_count {
+      expect plain_price(before, row, chosen) < plain_price(before, row, group) + 1e-9
+    }
+  }
+}
+
+test "on a held side, only the lines with no label are regrouped" {
+  // Rows 3 and 7 are both in the wrong group.
+  labelling = Labelling.of([0, 0, 0, 1, 1, 1, 1, none])
+  var blocks = cut(two_blocks(), [0, 0, 0, 1, 1, 1, 1, 0], [0, 0, 0, 0, 1, 1, 1, 1, 1, 1])
+  expect regroup_once(edit blocks, :rows, :held(labelling))
+  expect blocks.rows.group_of == [0, 0, 0, 1, 1, 1, 1, 1]
 }

@@ -1,6 +1,6 @@
 // Compares the package, through its public calls, with a plain model on a full grid of cells.
 
-import cocluster { Cell, Clustering, Table, cluster }
+import cocluster { Cell, Clustering, Grouping, Steering, Table, cluster, cluster_with }
 import random
 
 type Side = Int where 1 <= it <= 24
@@ -19,7 +19,9 @@ fn random_grid(seed: Int, height: Side, width: Side, kinds: Kinds, noise: Noise)
   })
 }
 
-fn cluster_grid(grid: Grid) -> Clustering {
+fn cluster_grid(grid: Grid) -> Clustering { cluster(table_of(grid)) }
+
+fn table_of(grid: Grid) -> Table {
   var cells = List<Cell>()
   for row, line in grid {
     for column, is_filled in line {
@@ -27,7 +29,7 @@ fn cluster_grid(grid: Grid) -> Clustering {
     }
   }
 
-  cluster(Table.new(grid.size, grid[0].size, cells) catch e { panic("{e}") })
+  Table.new(grid.size, grid[0].size, cells) catch e { panic("{e}") }
 }
 
 // The values of all the cells in one block.
@@ -99,7 +101,10 @@ test "counts, densities and surprises are the model's" (
   noise: Noise,
 ) {
   grid = random_grid(seed, height, width, kinds, noise)
-  found = cluster_grid(grid)
+  expect_models_blocks(grid, cluster_grid(grid))
+}
+
+fn expect_models_blocks(grid: Grid, found: Clustering) {
   rows = found.rows().group_of
   columns = found.columns().group_of
   var expected = List<(Cell, Bool, F64)>()
@@ -128,4 +133,133 @@ test "the groups found are as brief as those that a table was made from" {
   turned = List.filled_by(24, column => grid.map(line => line[column]))
   columns = turned.map(line => turned.find(line) else panic("it's in the grid"))
   expect cluster_grid(grid).length().bits() < description_bits(grid, rows, columns) + rounding
+}
+
+// A grid with a steering for each side, none of which should be refused.
+data Trial { grid: Grid, rows: Steering, columns: Steering }
+
+// The sizes are drawn from the seed, since generated ones lean too small to reach a limit.
+fn random_trial(seed: Int) -> Trial {
+  var rng = random.new(seed)
+  grid = random_grid(seed, 1 + rng.below(24), 1 + rng.below(24), 1 + rng.below(4), rng.below(2))
+  turned = List.filled_by(grid[0].size, column => grid.map(line => line[column]))
+  Trial { rows: random_steering(edit rng, grid), columns: random_steering(edit rng, turned), grid }
+}
+
+// Labels are random or follow the lines' first cells, and any share of them may be missing.
+fn random_steering(edit rng: random.Rng, lines: Grid) -> Steering {
+  (follows, missing) = (rng.chance(0.5), [0.0, 0.0, 0.2, 0.8][rng.below(4)])
+  labels = lines.map(line => {
+    label = if follows { line.first_items(3).count(value => value) } else { rng.below(5) }
+    if rng.chance(missing) { none } else { some(label) }
+  })
+
+  limit = if rng.chance(0.6) { some(1 + rng.below(3)) } else { none }
+  label_count = Set.of(labels.filter_map(entry => entry)).size
+  match rng.below(3) {
+    0 => Steering { limit }
+    1 if label_count > 0 => Steering {
+      labels: :held(labels),
+      limit: limit.map(each => max(each, label_count)),
+    }
+    else => Steering { labels: :start(labels), limit }
+  }
+}
+
+fn Trial.answer(self) -> Clustering {
+  cluster_with(table_of(@grid), @rows, @columns) catch e { panic("{e}") }
+}
+
+fn expect_obeyed(steering: Steering, grouping: Grouping, group_labels: List<Int>?) {
+  if steering.limit is some(limit) { expect grouping.count() <= limit }
+  :held(labels) = steering.labels else {
+    expect group_labels is none
+    return
+  }
+
+  label_of = group_labels else panic("the side is held")
+  expect label_of.size == grouping.count()
+  expect label_of.sorted() == Set.of(labels.filter_map(entry => entry)).keys().sorted()
+  for line, entry in labels {
+    if entry is some(label) { expect label_of[grouping.group_of[line]] == label }
+  }
+}
+
+test "a steered answer keeps its held labels and its limits" (seed: Int) {
+  trial = random_trial(seed)
+  found = trial.answer()
+  expect_obeyed(trial.rows, found.rows(), found.row_labels)
+  expect_obeyed(trial.columns, found.columns(), found.column_labels)
+}
+
+test "a steered answer's counts, densities and surprises are the model's" (seed: Int) {
+  trial = random_trial(seed)
+  expect_models_blocks(trial.grid, trial.answer())
+}
+
+// The groups that a side begins with, or none if they're over its limit or a held line has no
+// label.
+fn beginning(steering: Steering, line_count: Int) -> List<Int>? {
+  groups = match steering.labels {
+    none => List.filled(line_count, 0)
+    some(:held(labels)) if labels.has(none) => return none
+    some(:held(labels)) | some(:start(labels)) => labels.map(entry => entry else -1)
+  }
+
+  if steering.limit is some(limit) and Set.of(groups).size > limit { none } else { groups }
+}
+
+test "a steered length is the model's, and no more than the beginning's or one block's" (
+  seed: Int,
+) {
+  trial = random_trial(seed)
+  (grid, found) = (trial.grid, trial.answer())
+  bits = description_bits(grid, found.rows().group_of, found.columns().group_of)
+  ungrouped = description_bits(grid, List.filled(grid.size, 0), List.filled(grid[0].size, 0))
+  expect (found.length().bits() - bits).abs() < rounding
+  expect (found.ungrouped_length.bits() - ungrouped).abs() < rounding
+  if found.row_labels is none and found.column_labels is none { expect bits < ungrouped + rounding }
+  rows = beginning(trial.rows, grid.size) else return
+  columns = beginning(trial.columns, grid[0].size) else return
+  expect bits < description_bits(grid, rows, columns) + rounding
+}
+
+fn groups(found: Clustering) -> (List<Int>, List<Int>) {
+  (found.rows().group_of, found.columns().group_of)
+}
+
+test "with no steering, the groups are the usual ones" (seed: Int) {
+  grid = random_trial(seed).grid
+  expect groups(cluster_with(table_of(grid))) == groups(cluster_grid(grid))
+}
+
+test "limits that the answer already meets don't change it" (seed: Int) {
+  trial = random_trial(seed)
+  (rows, columns) =
+    (Steering { labels: trial.rows.labels }, Steering { labels: trial.columns.labels })
+  free = Trial { grid: trial.grid, rows, columns }.answer()
+  limited = Trial {
+    grid: trial.grid,
+    rows: Steering { ..rows, limit: free.rows().count() },
+    columns: Steering { ..columns, limit: free.columns().count() },
+  }
+
+  expect groups(limited.answer()) == groups(free)
+}
+
+// Gives each label another value, in the opposite order.
+fn relabelled(steering: Steering) -> Steering {
+  match steering.labels {
+    none => steering
+    some(:start(labels)) => Steering { ..steering, labels: :start(labels.map(flipped)) }
+    some(:held(labels)) => Steering { ..steering, labels: :held(labels.map(flipped)) }
+  }
+}
+
+fn flipped(entry: Int?) -> Int? { entry.map(label => Int.max_value() - label) }
+
+test "the labels' values don't affect the groups" (seed: Int) {
+  trial = random_trial(seed)
+  other = Trial { ..trial, rows: relabelled(trial.rows), columns: relabelled(trial.columns) }
+  expect groups(other.answer()) == groups(trial.answer())
 }
