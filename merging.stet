@@ -4,13 +4,14 @@
 import ./blocks { Blocks, total_length }
 import ./groupings { Grouping }
 import ./lengths { cells_length, count_length, ln_2, microbits_per_bit, share_length, sizes_length }
-import ./tables { Axis }
+import ./tables { Axis, max_side }
 
 type Merge { first: Int, second: Int, saving: Int }
 
 // Merges pairs of groups, best first and each group at most once, and says whether that shortened
-// the description. If not, nothing changes.
-internal fn merge_alike(edit blocks: Blocks, axis: Axis) -> Bool {
+// the description. If not, nothing changes. Only groups whose numbers are within `window` of each
+// other are paired.
+internal fn merge_alike(edit blocks: Blocks, axis: Axis, window: Size = max_side) -> Bool {
   claim if result {
     total_length(blocks) < total_length(old blocks)
   } else {
@@ -19,7 +20,7 @@ internal fn merge_alike(edit blocks: Blocks, axis: Axis) -> Bool {
 
   claim identical(blocks.table, old blocks.table)
 
-  merges = worthwhile_merges(blocks, axis)
+  merges = worthwhile_merges(blocks, axis, window)
   if merges.is_empty() { return false }
   blocks.keep_if_shorter(blocks.with_grouping(axis, merged(blocks.grouping(axis), merges)))
 }
@@ -27,7 +28,7 @@ internal fn merge_alike(edit blocks: Blocks, axis: Axis) -> Bool {
 // Makes up to `most` of the merges that cost least, even if they lengthen the description. To favor
 // a pattern is to overlook half of what two groups lose just because one is fuller than the other.
 internal fn merge_cheapest(edit blocks: Blocks, axis: Axis, most: Size, favors_pattern: Bool) {
-  var merges = list_merges(blocks, axis, only_worthwhile: false)
+  var merges = list_merges(blocks, axis, max_side, only_worthwhile: false)
   if favors_pattern {
     // Against a single crossing group, fullness is all that two groups can differ in.
     crossing_lines = blocks.grouping(axis.other).group_of.size
@@ -60,11 +61,11 @@ fn merged(grouping: Grouping, merges: [Merge], most: Size? = none) -> Grouping {
 }
 
 // Lists the merges that would each shorten the description, with the largest saving first.
-fn worthwhile_merges(blocks: Blocks, axis: Axis) -> List<Merge> {
-  list_merges(blocks, axis, only_worthwhile: true)
+fn worthwhile_merges(blocks: Blocks, axis: Axis, window: Size = max_side) -> List<Merge> {
+  list_merges(blocks, axis, window, only_worthwhile: true)
 }
 
-fn list_merges(blocks: Blocks, axis: Axis, only_worthwhile: Bool) -> List<Merge> {
+fn list_merges(blocks: Blocks, axis: Axis, window: Size, only_worthwhile: Bool) -> List<Merge> {
   grouping = blocks.grouping(axis)
   count = grouping.count()
   if count < 2 { return [] }
@@ -80,7 +81,7 @@ fn list_merges(blocks: Blocks, axis: Axis, only_worthwhile: Bool) -> List<Merge>
 
   var merges = List<Merge>()
   for first in 0..count {
-    for second in first + 1..count {
+    for second in first + 1..min(count, first + 1 + window) {
       size = grouping.sizes[first] + grouping.sizes[second]
 
       // A merge gains by having one group less to describe, and loses by mixing their cells.

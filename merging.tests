@@ -119,3 +119,14 @@ test "favoring a pattern merges a sparse group with its full kind, and not with 
   merge_cheapest(edit blocks, :rows, 1, favors_pattern)
   expect blocks.rows.sizes == if favors_pattern { [80, 40] } else { [40, 80] }
 }
+
+test "a window leaves out just the merges of groups that are further apart" {
+  blocks = cut(
+    plant(1, [12], [9], (_, _) => 0.5).table,
+    List.filled_by(12, at => Int(at)),
+    List.filled(9, 0),
+  )
+  window = each(1, 3, 11)
+  near = worthwhile_merges(blocks, :rows).filter(merge => merge.second - merge.first <= window)
+  expect worthwhile_merges(blocks, :rows, window) == near and not near.is_empty()
+}

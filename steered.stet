@@ -1,13 +1,16 @@
 // Runs the search from the groups that a caller chose.
 
-import ./blocks { Blocks }
+import ./blocks { Blocks, total_length }
 import ./groupings { Grouping }
 import ./labellings { Labelling }
-import ./merging { merge_cheapest }
+import ./merging { merge_alike, merge_cheapest }
 import ./regrouping { place_unlabelled }
 import ./rules { Rule, Rules }
 import ./search { settle, shorten }
 import ./tables { Axis }
+
+// About how many pairs are compared in each round of thinning out a start.
+const pairs_per_round = 250_000
 
 // Returns the shortest description that's found within the rules.
 internal fn steer(first: Blocks, rules: Rules) -> Blocks {
@@ -59,6 +62,7 @@ fn search_from(take first: Blocks, rules: Rules) -> Blocks {
     if rules.on(axis) is :held(labelling) { place_unlabelled(edit blocks, axis, labelling) }
   }
 
+  thin_out(edit blocks, rules)
   improve(edit blocks, rules)
   blocks
 }
@@ -77,6 +81,24 @@ fn fit_other_side(edit blocks: Blocks, axis: Axis, rules: Rules) {
   } else {
     shorten(edit blocks, rules.with_rule(axis, :held(Labelling.of_groups(blocks.grouping(axis)))))
   }
+}
+
+// Settling lists every pair of groups that's worth merging, and with a label for each of 100,000
+// lines, that's billions. So while a side has very many groups, each is compared with just a few.
+fn thin_out(edit blocks: Blocks, rules: Rules) {
+  loop {
+    decreases total_length(blocks)
+
+    rows_merged = merge_nearby(edit blocks, :rows, rules.rows)
+    columns_merged = merge_nearby(edit blocks, :columns, rules.columns)
+    if not rows_merged and not columns_merged { return }
+  }
+}
+
+fn merge_nearby(edit blocks: Blocks, axis: Axis, rule: Rule) -> Bool {
+  count = blocks.grouping(axis).count()
+  if rule is :held(_) or count * count <= pairs_per_round { return false }
+  merge_alike(edit blocks, axis, window: pairs_per_round.ceil_div(count))
 }
 
 // Unlike the search's own groups, these may need settling even if no split helps. They may also

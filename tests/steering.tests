@@ -108,6 +108,13 @@ test "a held side with no label at all is refused" {
     == "the columns are held, but none of them has a label"
 }
 
+test "a start with a label for each of 50,000 alike lines is thinned out" {
+  // Over a billion pairs of these rows are worth merging, which is too many to list.
+  table = table_of(50_000, 2, (r, c) => r % 2 == c)
+  found = cluster_with(table, start(List.filled_by(50_000, line => some(Int(line)))))
+  expect found.length().bits() <= found.ungrouped_length.bits() and found.rows().count() <= 2
+}
+
 // Full blocks of 8, 6 and 4 lines a side, down the diagonal.
 fn block_of(line: Int) -> Int { Int(line >= 8) + Int(line >= 14) }
 
