@@ -1,6 +1,6 @@
 // Times the package on large random tables, and shows how many groups it finds in each.
 
-import cocluster { Cell, Table, cluster }
+import cocluster { Cell, Labels, Steering, Table, cluster, cluster_with }
 import random
 
 // A table with `kinds` equal blocks on its diagonal, once its rows and columns are sorted.
@@ -14,6 +14,38 @@ data Shape {
   skew: F64 = 1.0,
   // This many rows with no cells are added, and as many columns.
   empty_lines: Int = 0,
+  steer: (Steer, Steer)? = none,
+}
+
+// How to steer one side. A line's label is its number modulo the count, so 20 labels are the kinds.
+type Steer = free | limit(Int) | start(count: Int) | held(count: Int, percent_labelled: Int)
+
+fn Steer.steering(self, line_count: Int) -> Steering {
+  match self {
+    :free => Steering {}
+    :limit(limit) => Steering { limit }
+    :start(count) => Steering { labels: Labels.start(labels(line_count, count, 100)) }
+    :held(count, percent) => Steering { labels: Labels.held(labels(line_count, count, percent)) }
+  }
+}
+
+fn labels(line_count: Int, count: Int, percent_labelled: Int) -> List<Int?> {
+  List.filled_by(line_count, line => {
+    if 100 * line < percent_labelled * line_count { some(line % count) } else { none }
+  })
+}
+
+// The table that's named "skewed", with its rows and its columns steered.
+fn steered(name: Str, rows: Steer, columns: Steer) -> Shape {
+  Shape {
+    name,
+    rows: 100_000,
+    columns: 50_000,
+    kinds: 20,
+    cells_per_row: 20,
+    skew: 3.0,
+    steer: (rows, columns),
+  }
 }
 
 // This share of the cells is put anywhere in its row, and not in the row's block.
@@ -43,6 +75,18 @@ const shapes: List<Shape> = [
     cells_per_row: 1,
     empty_lines: 10_000_000,
   },
+  steered("measure", :held(20, 100), :held(20, 100)),
+  steered("place", :held(20, 90), :held(20, 100)),
+  steered("place and search", :held(20, 90), :free),
+  steered("place most", :held(20, 1), :free),
+  steered("good start", :start(20), :start(20)),
+  steered("limits", :limit(10), :limit(10)),
+  steered("start 1001 x 1001", :start(1001), :start(1001)),
+  steered("start 3161 x 3161", :start(3161), :start(3161)),
+  steered("start 100000 x 1", :start(100_000), :free),
+  steered("hold 100000 x 1", :held(100_000, 100), :free),
+  steered("hold 100 x 50000", :held(100, 100), :held(50_000, 100)),
+  steered("start 199 x 50000", :start(199), :start(50_000)),
 ]
 
 fn random_cells(shape: Shape) -> List<Cell> {
@@ -68,7 +112,13 @@ fn main() {
     rows = shape.rows + shape.empty_lines
     columns = shape.columns + shape.empty_lines
     start = Clock.monotonic()
-    found = cluster(Table.new(rows, columns, cells))
+    table = Table.new(rows, columns, cells)
+    found = if shape.steer is some((row_steer, column_steer)) {
+      cluster_with(table, row_steer.steering(rows), column_steer.steering(columns))
+    } else {
+      cluster(table)
+    }
+
     surprises = found.surprises(10)
     seconds = (Clock.monotonic() - start).float_seconds().to_fixed(1)
     size = "{rows} x {columns}, {found.table().cells.size} filled"

@@ -1,0 +1,78 @@
+// Steers tables of a real size, and runs the most blocks that labels can begin with.
+
+import cocluster { Cell, Steering, Table, cluster_with }
+import random
+
+data Wrong { what: Text }
+
+fn check(is_right: Bool, what: Str) {
+  if not is_right { fail Wrong { what } }
+}
+
+// Row r mostly fills the columns that have the same remainder as it does.
+fn twenty_kinds() -> Table {
+  var rng = random.new(1), cells = List<Cell>()
+  for row in 0..100_000 {
+    for _ in 0..20 {
+      kind = if rng.chance(0.1) { rng.below(20) } else { row % 20 }
+      cells.push(Cell { row, column: rng.below(2500) * 20 + kind })
+    }
+  }
+
+  Table.new(100_000, 50_000, cells)
+}
+
+// Holds the first `labelled` lines, each by its number modulo `count`.
+fn held(line_count: Int, labelled: Int, count: Int) -> Steering {
+  labels =
+    List.filled_by(line_count, line => if line < labelled { some(line % count) } else { none })
+  Steering { labels: :held(labels) }
+}
+
+fn new_lines_join_their_kinds(table: Table) {
+  found = cluster_with(table, held(100_000, 90_000, 20), held(50_000, 45_000, 20))
+  for (grouping, labels) in [
+    (found.rows(), found.row_labels),
+    (found.columns(), found.column_labels),
+  ] {
+    label_of = labels else fail Wrong { what: "a held side has labels" }
+    for line, group in grouping.group_of {
+      check(label_of[group] == line % 20, "each line is with its kind")
+    }
+  }
+}
+
+fn limits_keep_each_kind_together(table: Table) {
+  found = cluster_with(table, Steering { limit: 5 }, Steering { limit: 5 })
+  for grouping in [found.rows(), found.columns()] {
+    check(grouping.count() == 5, "there are 5 groups")
+    group_of = grouping.group_of
+    strays = List.filled_by(group_of.size, line => group_of[line] != group_of[line % 20])
+    check(
+      strays.count(is_stray => is_stray) < group_of.size / 1000,
+      "hardly a line leaves its kind",
+    )
+  }
+}
+
+fn ten_million_blocks_are_measured(table: Table) {
+  // The columns with no label don't count as a group.
+  found = cluster_with(table, held(100_000, 100_000, 10_000), held(50_000, 49_999, 1000))
+  check(found.rows().count() == 10_000 and found.columns().count() == 1000, "the groups are held")
+  _ = cluster_with(
+    table,
+    held(100_000, 100_000, 10_001),
+    held(50_000, 50_000, 1000),
+  ) catch :too_many_blocks(_, _) {
+    return
+  }
+
+  fail Wrong { what: "one more row group is refused" }
+}
+
+fn main() {
+  table = twenty_kinds()
+  new_lines_join_their_kinds(table)
+  limits_keep_each_kind_together(table)
+  ten_million_blocks_are_measured(table)
+}
