@@ -41,7 +41,7 @@ spec fn is_in_order(after: Grouping, before: Grouping, order: [Int]) -> Bool {
 }
 
 // Two lines are together in one grouping just if they're together in the other.
-spec fn have_same_groups(a: Grouping, b: Grouping) -> Bool {
+internal spec fn have_same_groups(a: Grouping, b: Grouping) -> Bool {
   a.sizes.size == b.sizes.size
     and a.group_of.size == b.group_of.size
     and every i in 0..a.group_of.size {

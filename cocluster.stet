@@ -7,13 +7,13 @@
 pub module
 
 import ./arranging { arrange }
-import ./blocks { Blocks }
+import ./blocks { Blocks, total_length }
 import ./groupings
 import ./lengths
 import ./rules { Rules }
 import ./search { shorten }
 import ./steered { steer }
-import ./steering { Plan, max_first_blocks }
+import ./steering { Plan, max_first_blocks, meets_steering }
 import ./surprises { has_the_top, is_ranked, is_true_of, most_surprising }
 import ./tables
 
@@ -72,14 +72,51 @@ pub fn cluster_with(
   rows: Steering = Steering {},
   columns: Steering = Steering {},
 ) -> Clustering fails SteeringError {
+  spec height = (old table).row_count
+  spec width = (old table).column_count
+  claim terminates
+  claim succeeds
+    == (rows.is_valid(height)
+      and columns.is_valid(width)
+      and rows.first_count(height) * columns.first_count(width) <= 10_000_000)
+  claim if succeeds { identical(result.table(), old table) }
+
+  // Held labels and limits are kept.
+  claim if succeeds {
+    rows.is_met_by(result.rows()) and columns.is_met_by(result.columns())
+  }
+
+  claim if succeeds { rows.names(result.rows(), result.row_labels) }
+  claim if succeeds { columns.names(result.columns(), result.column_labels) }
+
+  // With nothing held, the answer is no longer than the whole table as one block.
+  claim if succeeds and rows.labels is not :held(_) and columns.labels is not :held(_) {
+    result.length().total() <= result.ungrouped_length.total()
+  }
+
+  claim if succeeds and height > 0 and width > 0 {
+    result.ungrouped_length == Length.of([height], [width], [[(old table).cells.size]])
+  }
+
+  // If the beginning groups would do as an answer, it's no longer than they are.
+  claim if succeeds and rows.can_end_as_it_begins(height) and columns.can_end_as_it_begins(width) {
+    result.length().total() <= total_length(
+      Blocks.of(result.found.table, rows.first_groups(height), columns.first_groups(width))
+    )
+  }
+
   row_plan = Plan.of(rows, :rows, table.row_count)
   column_plan = Plan.of(columns, :columns, table.column_count)
   if row_plan.group_count() * column_plan.group_count() > max_first_blocks {
     fail :too_many_blocks(row_plan.group_count(), column_plan.group_count())
   }
 
+  spec plans = (row_plan, column_plan)
   first = Blocks.of(Frozen.of(table), row_plan.first, column_plan.first)
-  found = arrange(steer(first, Rules { rows: row_plan.rule, columns: column_plan.rule }))
+  searched = steer(first, Rules { rows: row_plan.rule, columns: column_plan.rule })
+  found = arrange(searched)
+  proof meets_steering(rows, plans.0, searched.rows, found.rows)
+  proof meets_steering(columns, plans.1, searched.columns, found.columns)
   Clustering {
     ungrouped_length: Blocks.whole(found.table).length,
     row_labels: rows.held_labels(found.rows),

@@ -14,7 +14,11 @@ pub type Grouping {
 // labels, and a label that no line has gets no group.
 internal fn Grouping.of(labels: [Int], label_count: Size) -> Grouping {
   require every label in labels { 0 <= label < label_count }
-  claim result.group_of.size == labels.size
+  claim result.group_of.size == labels.size and result.sizes.size <= label_count
+  claim if result.sizes.size == label_count {
+    every label in 0..label_count { labels.has(label) }
+  }
+
   claim if every label in 0..label_count { labels.has(label) } {
     result.group_of == labels and result.sizes.size == label_count
   }
@@ -31,6 +35,11 @@ internal fn Grouping.of(labels: [Int], label_count: Size) -> Grouping {
     invariant every group, label in label_of_group {
       group_of_label.get(label) == group and sizes[group] == tallies[label] and sizes[group] > 0
     }
+
+    invariant sizes.size <= at
+      and if sizes.size == at {
+        every each in tallies[..at] { each > 0 }
+      }
 
     invariant if every each in tallies { each > 0 } {
       sizes.size == at and every label, group in group_of_label { group == label }
@@ -60,6 +69,8 @@ internal fn Grouping.whole(line_count: Size) -> Grouping {
 // Divides one group, given a half (0 or 1) for each of its members. Half 1 becomes a new last
 // group, so the other groups keep their numbers as long as half 0 has a member.
 internal fn Grouping.split(self, group: Int, halves: [Int]) -> Grouping {
+  claim result.sizes.size <= @sizes.size + 1
+
   var labels = copy @group_of
   for at, line in @members(group) {
     if halves[at] == 1 { labels[line] = @count() }

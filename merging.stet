@@ -19,6 +19,8 @@ internal fn merge_alike(edit blocks: Blocks, axis: Axis, window: Size = max_side
   }
 
   claim identical(blocks.table, old blocks.table)
+  claim identical(blocks.grouping(axis.other), (old blocks).grouping(axis.other))
+  claim blocks.grouping(axis).count() <= (old blocks).grouping(axis).count()
 
   merges = worthwhile_merges(blocks, axis, window)
   if merges.is_empty() { return false }
@@ -28,6 +30,11 @@ internal fn merge_alike(edit blocks: Blocks, axis: Axis, window: Size = max_side
 // Makes up to `most` of the merges that cost least, even if they lengthen the description. To favor
 // a pattern is to overlook half of what two groups lose just because one is fuller than the other.
 internal fn merge_cheapest(edit blocks: Blocks, axis: Axis, most: Size, favors_pattern: Bool) {
+  proved require most > 0, blocks.grouping(axis).count() > 1
+  claim blocks.grouping(axis).count() < (old blocks).grouping(axis).count()
+  claim identical(blocks.grouping(axis.other), (old blocks).grouping(axis.other))
+  claim identical(blocks.table, old blocks.table)
+
   var merges = list_merges(blocks, axis, max_side, only_worthwhile: false)
   if favors_pattern {
     // Against a single crossing group, fullness is all that two groups can differ in.
@@ -46,9 +53,27 @@ internal fn merge_cheapest(edit blocks: Blocks, axis: Axis, most: Size, favors_p
 }
 
 fn merged(grouping: Grouping, merges: [Merge], most: Size? = none) -> Grouping {
+  claim result.count() <= grouping.count()
+  claim if most != 0 and merges.first() is some(best) and best.first != best.second {
+    result.count() < grouping.count()
+  }
+
   var label_of = List.filled_by(grouping.count(), group => Int(group))
   var is_merged = List.filled(grouping.count(), false), made = 0
-  for merge in merges {
+  for at, merge in merges {
+    invariant label_of.size == grouping.count() and is_merged.size == grouping.count()
+    invariant (at == 0) == (made == 0) and made >= 0
+    invariant every group, label in label_of {
+      label == group or (0 <= label < is_merged.size and is_merged[label] and is_merged[group])
+    }
+
+    invariant at > 0 or every each in is_merged { not each }
+
+    // The first merge leaves its second group with no members.
+    invariant if at > 0 and merges[0].first != merges[0].second {
+      is_merged.get(merges[0].second) == true and not label_of.has(merges[0].second)
+    }
+
     if made == most { break }
     if is_merged[merge.first] or is_merged[merge.second] { continue }
     label_of[merge.second] = merge.first
@@ -66,6 +91,11 @@ fn worthwhile_merges(blocks: Blocks, axis: Axis, window: Size = max_side) -> Lis
 }
 
 fn list_merges(blocks: Blocks, axis: Axis, window: Size, only_worthwhile: Bool) -> List<Merge> {
+  claim every merge in result { merge.first < merge.second }
+  claim if not only_worthwhile and window > 0 and blocks.grouping(axis).count() > 1 {
+    result.size > 0
+  }
+
   grouping = blocks.grouping(axis)
   count = grouping.count()
   if count < 2 { return [] }
@@ -81,7 +111,11 @@ fn list_merges(blocks: Blocks, axis: Axis, window: Size, only_worthwhile: Bool) 
 
   var merges = List<Merge>()
   for first in 0..count {
+    invariant only_worthwhile or window == 0 or first == 0 or merges.size > 0
+
     for second in first + 1..min(count, first + 1 + window) {
+      invariant only_worthwhile or window == 0 or (first == 0 and second == 1) or merges.size > 0
+
       size = grouping.sizes[first] + grouping.sizes[second]
 
       // A merge gains by having one group less to describe, and loses by mixing their cells.

@@ -2,7 +2,7 @@
 
 import ./blocks { Blocks, total_length }
 import ./groupings { Grouping }
-import ./labellings { Labelling }
+import ./labellings { Labelling, keeps_every_group, keeps_places }
 import ./rules { Rule, Rules }
 import ./tables { Axis }
 
@@ -31,6 +31,8 @@ internal fn regroup_once(edit blocks: Blocks, axis: Axis, rule: Rule = :free) ->
   }
 
   claim identical(blocks.table, old blocks.table)
+  claim identical(blocks.grouping(axis.other), (old blocks).grouping(axis.other))
+  claim if rule.allows((old blocks).grouping(axis)) { rule.allows(blocks.grouping(axis)) }
 
   candidate = regrouped(blocks, axis, rule) else return false
   blocks.keep_if_shorter(candidate)
@@ -49,6 +51,10 @@ internal spec fn regrouping_helps(blocks: Blocks, axis: Axis, rule: Rule) -> Boo
 
 // Moves each line of one axis to its cheapest group. Returns none if they're all there already.
 fn regrouped(blocks: Blocks, axis: Axis, rule: Rule) -> Blocks? {
+  claim if result is some(moved) and rule.allows(blocks.grouping(axis)) {
+    rule.allows(moved.grouping(axis))
+  }
+
   grouping = blocks.grouping(axis)
   if grouping.count() < 2 { return none }
   labels = cheapest_groups(blocks, axis, rule)
@@ -59,8 +65,17 @@ fn regrouped(blocks: Blocks, axis: Axis, rule: Rule) -> Blocks? {
 // Sends each line with no label from the last group, where they begin, to its cheapest labelled
 // one. So the prices are those of the labelled lines alone.
 internal fn place_unlabelled(edit blocks: Blocks, axis: Axis, labelling: Labelling) {
+  proved require keeps_places(blocks.grouping(axis).group_of, labelling)
+  claim Rule.held(labelling).allows(blocks.grouping(axis))
+  claim identical(blocks.grouping(axis.other), (old blocks).grouping(axis.other))
+  claim identical(blocks.table, old blocks.table)
+  claim if (old blocks).grouping(axis).count() == labelling.label_count {
+    identical(blocks, old blocks)
+  }
+
   if blocks.grouping(axis).count() == labelling.label_count { return }
   labels = cheapest_groups(blocks, axis, :held(labelling))
+  proof keeps_every_group(labels, labelling)
   blocks = blocks.with_grouping(axis, Grouping.of(labels, labelling.label_count))
 }
 
@@ -96,6 +111,10 @@ fn Prices.of(blocks: Blocks, axis: Axis) -> Prices {
 // Returns the cheapest group for each line that may move. In a tie, a line stays where it is, or if
 // it may not, takes the first.
 simd fn cheapest_groups(blocks: Blocks, axis: Axis, rule: Rule = :free) -> List<Int> {
+  claim if rule is :held(labelling) and keeps_places(blocks.grouping(axis).group_of, labelling) {
+    keeps_places(result, labelling)
+  }
+
   prices = Prices.of(blocks, axis)
   lines = blocks.table.lines(axis)
   crossing_of = blocks.grouping(axis.other).group_of

@@ -1,7 +1,8 @@
 // What the search may do with each side's groups.
 
+import ./blocks { Blocks }
 import ./groupings { Grouping }
-import ./labellings { Labelling }
+import ./labellings { Labelling, keeps_places }
 import ./tables { Axis }
 
 // The most groups that a side can have.
@@ -11,6 +12,19 @@ internal type Limit = Int where it >= 1
 internal type Rule = free | limited(Limit) | held(Labelling)
 
 internal data Rules { rows: Rule = :free, columns: Rule = :free }
+
+internal spec fn Rule.allows(self, grouping: Grouping) -> Bool {
+  match self {
+    :free => true
+    :limited(limit) => grouping.sizes.size <= limit
+    :held(labelling) =>
+      grouping.sizes.size == labelling.label_count and keeps_places(grouping.group_of, labelling)
+  }
+}
+
+internal spec fn Rules.allow(self, blocks: Blocks) -> Bool {
+  @rows.allows(blocks.rows) and @columns.allows(blocks.columns)
+}
 
 internal fn Rules.on(self, axis: Axis) -> read Rule {
   match axis {

@@ -12,6 +12,7 @@ import ./tables { Axis }
 internal fn shorten(edit blocks: Blocks, rules: Rules = Rules {}) {
   claim total_length(blocks) < total_length(old blocks) or identical(blocks, old blocks)
   claim identical(blocks.table, old blocks.table)
+  claim if rules.allow(old blocks) { rules.allow(blocks) }
   claim is_regrouped(blocks, rules) or identical(blocks, old blocks)
 
   loop {
@@ -39,6 +40,7 @@ internal fn shorten(edit blocks: Blocks, rules: Rules = Rules {}) {
 internal fn settle(edit blocks: Blocks, rules: Rules = Rules {}) {
   claim total_length(blocks) <= total_length(old blocks)
   claim identical(blocks.table, old blocks.table)
+  claim if rules.allow(old blocks) { rules.allow(blocks) }
   claim is_regrouped(blocks, rules)
 
   loop {
@@ -63,6 +65,7 @@ internal fn settle(edit blocks: Blocks, rules: Rules = Rules {}) {
 fn try_split(edit blocks: Blocks, axis: Axis, group: Int, rules: Rules = Rules {}) {
   claim total_length(blocks) < total_length(old blocks) or identical(blocks, old blocks)
   claim identical(blocks.table, old blocks.table)
+  claim if rules.allow(old blocks) { rules.allow(blocks) }
 
   if rules.on(axis).room_for(1, blocks.grouping(axis).count()) == 0 { return }
   strip = Strip.of(blocks, axis, group)
@@ -73,6 +76,8 @@ fn try_split(edit blocks: Blocks, axis: Axis, group: Int, rules: Rules = Rules {
   room = rules.on(axis.other).room_for(crossing_count, crossing_count)
   if room == 0 { return }
   for reach in Reach.all {
+    invariant identical(blocks, old blocks)
+
     if split_by_pattern(blocks, strip, reach, room) is some(split)
         and blocks.keep_if_shorter(split) {
       return

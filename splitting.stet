@@ -24,6 +24,8 @@ internal table Reach | cell_weight: F64 | momentum: F64 | coverage: F64 {
 internal type Strip { axis: Axis, group: Int, blocks: Blocks }
 
 internal fn Strip.of(blocks: Blocks, axis: Axis, group: Int) -> Strip {
+  claim result.axis == axis and identical(result.blocks.columns, blocks.grouping(axis.other))
+
   members = blocks.grouping(axis).members(group)
   table = Frozen.of(blocks.table.select(axis, members))
   part = Blocks.of(table, Grouping.whole(members.size), blocks.grouping(axis.other))
@@ -33,6 +35,11 @@ internal fn Strip.of(blocks: Blocks, axis: Axis, group: Int) -> Strip {
 // Separates members that differ in how much of a block they fill. Returns the whole table with that
 // split made, or none if no promising one was found.
 internal fn split_by_counts(blocks: Blocks, strip: Strip) -> Blocks? {
+  claim if result is some(split) {
+    split.grouping(strip.axis).count() <= blocks.grouping(strip.axis).count() + 1
+      and identical(split.grouping(strip.axis.other), blocks.grouping(strip.axis.other))
+  }
+
   halves = try cut_in_two(try most_uneven_counts(strip.blocks))
   var trial = strip.blocks.with_grouping(:rows, halves)
   while regroup_once(edit trial, :rows) {
@@ -83,6 +90,11 @@ internal fn split_by_pattern(
   reach: Reach,
   most_crossings: Size = max_side,
 ) -> Blocks? {
+  claim if result is some(split) {
+    split.grouping(strip.axis).count() <= blocks.grouping(strip.axis).count() + 1
+      and split.grouping(strip.axis.other).count() <= strip.blocks.columns.count() + most_crossings
+  }
+
   pattern = try strongest_pattern(strip.blocks, reach)
   var crossings = pattern.main_column_groups(strip.blocks, reach.coverage)
   crossings.truncate(most_crossings)
@@ -105,6 +117,8 @@ internal fn split_by_pattern(
 // Divides several groups, given a half for each of the first one's members, then the second's, and
 // so on. No group changes its number.
 fn split_each(grouping: Grouping, groups: [Int], halves: [Int]) -> Grouping {
+  claim result.count() <= grouping.count() + groups.size
+
   var divided = copy grouping, start = 0
   for group in groups {
     own_halves = halves[start..start + grouping.sizes[group]]

@@ -2,7 +2,7 @@
 
 import ./blocks { Blocks, total_length }
 import ./groupings { Grouping }
-import ./labellings { Labelling }
+import ./labellings { Labelling, keeps_places }
 import ./merging { merge_alike, merge_cheapest }
 import ./regrouping { place_unlabelled }
 import ./rules { Rule, Rules }
@@ -14,6 +14,13 @@ const pairs_per_round = 250_000
 
 // Returns the shortest description that's found within the rules.
 internal fn steer(first: Blocks, rules: Rules) -> Blocks {
+  proved require can_begin(first, rules.without_limits())
+  claim rules.allow(result) and identical(result.table, first.table)
+  claim beats_one_block(result, rules)
+  claim if rules.allow(first) and is_all_labelled(rules) {
+    total_length(result) <= total_length(first)
+  }
+
   var unlimited = search_from(first, rules.without_limits())
   if meets_limits(unlimited, rules) { return unlimited }
 
@@ -31,6 +38,31 @@ internal fn steer(first: Blocks, rules: Rules) -> Blocks {
   best
 }
 
+// The rules are met, except that a held side's lines with no label may have yet to be placed.
+internal spec fn can_begin(blocks: Blocks, rules: Rules) -> Bool {
+  can_begin_side(blocks.rows, rules.rows) and can_begin_side(blocks.columns, rules.columns)
+}
+
+spec fn can_begin_side(grouping: Grouping, rule: Rule) -> Bool {
+  if rule is :held(labelling) {
+    keeps_places(grouping.group_of, labelling)
+  } else {
+    rule.allows(grouping)
+  }
+}
+
+internal spec fn is_all_labelled(rules: Rules) -> Bool {
+  (rules.rows is not :held(rows) or rows.label_count == rows.grouping.sizes.size)
+    and (rules.columns is not :held(columns) or columns.label_count == columns.grouping.sizes.size)
+}
+
+// If nothing is held, the description is no longer than that of one block.
+internal spec fn beats_one_block(blocks: Blocks, rules: Rules) -> Bool {
+  rules.rows is :held(_)
+    or rules.columns is :held(_)
+    or total_length(blocks) <= total_length(Blocks.whole(blocks.table))
+}
+
 fn meets_limits(blocks: Blocks, rules: Rules) -> Bool {
   rules.rows.excess(blocks.rows) == 0 and rules.columns.excess(blocks.columns) == 0
 }
@@ -41,10 +73,16 @@ fn if_allowed(grouping: Grouping, rule: Rule) -> Grouping {
 
 // Merges groups until both sides are within their limits.
 fn merge_down(edit blocks: Blocks, rules: Rules) {
+  proved require rules.without_limits().allow(blocks)
+  claim rules.allow(blocks) and identical(blocks.table, old blocks.table)
+
   // Short of groups on both sides, the cheapest merges would join the rare products of different
   // kinds, and then those kinds' customers could no longer be told apart.
   favors_pattern = rules.rows.excess(blocks.rows) > 0 and rules.columns.excess(blocks.columns) > 0
   while not meets_limits(blocks, rules) {
+    invariant rules.without_limits().allow(blocks)
+    decreases blocks.rows.count() + blocks.columns.count()
+
     rows = rules.rows.excess(blocks.rows)
     columns = rules.columns.excess(blocks.columns)
     axis: Axis = if rows >= columns { :rows } else { :columns }
@@ -56,12 +94,17 @@ fn merge_down(edit blocks: Blocks, rules: Rules) {
 
 // Searches from the first groups, in which a held side's lines with no label are still apart.
 fn search_from(take first: Blocks, rules: Rules) -> Blocks {
-  var blocks = first
-  fit_other_side(edit blocks, if blocks.rows.count() > 1 { :rows } else { :columns }, rules)
-  for axis in Axis.all {
-    if rules.on(axis) is :held(labelling) { place_unlabelled(edit blocks, axis, labelling) }
+  proved require can_begin(first, rules)
+  claim rules.allow(result) and identical(result.table, (old first).table)
+  claim beats_one_block(result, rules)
+  claim if rules.allow(old first) and is_all_labelled(rules) {
+    total_length(result) <= total_length(old first)
   }
 
+  var blocks = first
+  fit_other_side(edit blocks, if blocks.rows.count() > 1 { :rows } else { :columns }, rules)
+  if rules.rows is :held(labelling) { place_unlabelled(edit blocks, :rows, labelling) }
+  if rules.columns is :held(labelling) { place_unlabelled(edit blocks, :columns, labelling) }
   thin_out(edit blocks, rules)
   improve(edit blocks, rules)
   blocks
@@ -71,6 +114,12 @@ fn search_from(take first: Blocks, rules: Rules) -> Blocks {
 // group, lines differ only in how full they are. That's too little to place them by, and settling
 // would merge most of a start's groups at once.
 fn fit_other_side(edit blocks: Blocks, axis: Axis, rules: Rules) {
+  proved require can_begin(blocks, rules)
+  claim can_begin(blocks, rules) and identical(blocks.table, old blocks.table)
+  claim if rules.allow(old blocks) and is_all_labelled(rules) {
+    rules.allow(blocks) and total_length(blocks) <= total_length(old blocks)
+  }
+
   if blocks.grouping(axis).count() < 2 or blocks.grouping(axis.other).count() != 1 { return }
   if rules.on(axis.other) is :held(_) { return }
   if rules.on(axis) is :held(labelling) and labelling.is_mostly_unlabelled() {
@@ -86,6 +135,10 @@ fn fit_other_side(edit blocks: Blocks, axis: Axis, rules: Rules) {
 // Settling lists every pair of groups that's worth merging, and with a label for each of 100,000
 // lines, that's billions. So while a side has very many groups, each is compared with just a few.
 fn thin_out(edit blocks: Blocks, rules: Rules) {
+  proved require rules.allow(blocks)
+  claim rules.allow(blocks) and identical(blocks.table, old blocks.table)
+  claim total_length(blocks) <= total_length(old blocks)
+
   loop {
     decreases total_length(blocks)
 
@@ -104,6 +157,10 @@ fn merge_nearby(edit blocks: Blocks, axis: Axis, rule: Rule) -> Bool {
 // Unlike the search's own groups, these may need settling even if no split helps. They may also
 // lead to a dead end that's longer than having no groups but the held ones.
 fn improve(edit blocks: Blocks, rules: Rules) {
+  proved require rules.allow(blocks)
+  claim rules.allow(blocks) and identical(blocks.table, old blocks.table)
+  claim total_length(blocks) <= total_length(old blocks) and beats_one_block(blocks, rules)
+
   settle(edit blocks, rules)
   shorten(edit blocks, rules)
   plain =

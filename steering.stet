@@ -1,7 +1,10 @@
 // What a caller can ask of each side's groups, and what's refused.
 
+import ./arranging { have_same_groups }
 import ./groupings { Grouping }
-import ./labellings { Labelling, label_of_each }
+import ./labellings {
+  Labelling, are_labels_of, count_labels, follows, is_labelling_of, label_of_each,
+}
 import ./rules { Limit, Rule }
 import ./tables { Axis, Side }
 
@@ -46,10 +49,74 @@ SteeringError is Shown {
   }
 }
 
+// There's nothing wrong with this side's steering, taken by itself.
+internal spec fn Steering.is_valid(self, line_count: Int) -> Bool {
+  if @limit is some(limit) and limit < 1 { return false }
+  match @labels {
+    none => true
+    some(:start(entries)) => entries.size == line_count
+    some(:held(entries)) => {
+      entries.size == line_count
+        and (line_count == 0 or count_labels(entries) > 0)
+        and (@limit is not some(limit) or count_labels(entries) <= limit)
+    }
+  }
+}
+
+// How many groups the side begins with.
+internal spec fn Steering.first_count(self, line_count: Int) -> Int {
+  match @labels {
+    none => min(line_count, 1)
+    some(:start(entries)) => count_labels(entries) + Int(entries.has(none))
+    some(:held(entries)) => count_labels(entries)
+  }
+}
+
+internal spec fn Steering.first_groups(self, line_count: Side) -> Grouping {
+  if @labels is some(labels) {
+    Labelling.of(labels.entries()).grouping
+  } else {
+    Grouping.whole(line_count)
+  }
+}
+
+// The beginning groups are within any limit, and if they're held, every line has a label.
+internal spec fn Steering.can_end_as_it_begins(self, line_count: Int) -> Bool {
+  (@limit is not some(limit) or @first_count(line_count) <= limit)
+    and (@labels is not :held(entries) or not entries.has(none))
+}
+
+// The groups are within any limit. If they're held, they follow the labels, with one for each.
+internal spec fn Steering.is_met_by(self, grouping: Grouping) -> Bool {
+  if @limit is some(limit) and grouping.sizes.size > limit { return false }
+  :held(entries) = @labels else return true
+  follows(grouping, entries) and grouping.sizes.size == count_labels(entries)
+}
+
+// A held side's groups each have their members' label, and any other side's have none.
+internal spec fn Steering.names(self, grouping: Grouping, label_of: List<Int>?) -> Bool {
+  :held(entries) = @labels else return label_of is none
+  label_of is some(labels) and are_labels_of(labels, grouping, entries)
+}
+
 // One side's steering, once it's been checked.
 internal data Plan { first: Grouping, rule: Rule }
 
 internal fn Plan.of(steering: Steering, side: Axis, line_count: Side) -> Plan fails SteeringError {
+  claim succeeds == steering.is_valid(line_count)
+  claim if succeeds { result.group_count() == steering.first_count(line_count) }
+  claim if succeeds {
+    result.first.group_of.size == line_count and result.group_count() <= line_count
+  }
+
+  claim if succeeds {
+    is_plan_for(result, steering) and identical(result.first, steering.first_groups(line_count))
+  }
+
+  claim if succeeds and steering.can_end_as_it_begins(line_count) {
+    result.rule.allows(result.first)
+  }
+
   var rule = Rule.free
   if steering.limit is some(limit) {
     rule = :limited(Limit.of(limit) else fail :bad_limit(side, limit))
@@ -68,6 +135,32 @@ internal fn Plan.of(steering: Steering, side: Axis, line_count: Side) -> Plan fa
   Plan { first: labelling.grouping, rule: :held(labelling) }
 }
 
+// The plan's rule is the one that was asked for.
+internal spec fn is_plan_for(plan: Plan, steering: Steering) -> Bool {
+  match plan.rule {
+    :free => steering.labels is not :held(_) and steering.limit is none
+    :limited(limit) => steering.labels is not :held(_) and steering.limit == limit
+    :held(labelling) => {
+      steering.labels is :held(entries)
+        and is_labelling_of(labelling, entries)
+        and labelling.label_count == count_labels(entries)
+        and identical(plan.first, labelling.grouping)
+        and (steering.limit is not some(limit) or labelling.label_count <= limit)
+    }
+  }
+}
+
+// Groups that keep the plan's rule meet the steering, however they're then numbered.
+internal proof fn meets_steering(
+  steering: Steering,
+  plan: Plan,
+  found: Grouping,
+  arranged: Grouping,
+) {
+  require is_plan_for(plan, steering), plan.rule.allows(found), have_same_groups(arranged, found)
+  claim steering.is_met_by(arranged)
+}
+
 // How many groups the side begins with. On a held side, the lines with no label don't make one.
 internal fn Plan.group_count(self) -> Size {
   if @rule is :held(labelling) { labelling.label_count } else { @first.count() }
@@ -75,6 +168,9 @@ internal fn Plan.group_count(self) -> Size {
 
 // The label of each group that was found, if the side is held.
 internal fn Steering.held_labels(self, found: Grouping) -> List<Int>? {
+  proved require @is_met_by(found)
+  claim @names(found, result)
+
   :held(entries) = @labels else return none
   label_of_each(found, entries)
 }
