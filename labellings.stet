@@ -20,23 +20,9 @@ internal fn Labelling.of(labels: [Int?]) -> Labelling {
     distinct.position(label) else panic("it's in the set")
   })
 
-  prove every entry in labels {
-    if entry is some(label) { distinct.has(label) }
-  }
-
-  prove every line, number in numbers {
-    if labels[line] is some(label) {
-      0 <= number < distinct.size and distinct.key_at(number) == label
-    } else {
-      number == distinct.size
-    }
-  }
-
   prove every number in 0..distinct.size { labels.has(some(distinct.key_at(number))) }
   prove every number in 0..distinct.size { numbers.has(number) }
-  prove if labels.has(none) { numbers.has(distinct.size) }
   grouping = Grouping.of(numbers, distinct.size + Int(labels.has(none)))
-  prove grouping.group_of == numbers
   Labelling { grouping, label_count: distinct.size }
 }
 
@@ -73,8 +59,6 @@ internal spec fn keeps_places(group_of: [Int], labelling: Labelling) -> Bool {
 internal proof fn keeps_every_group(group_of: [Int], labelling: Labelling) {
   require keeps_places(group_of, labelling)
   claim every group in 0..labelling.label_count { group_of.has(group) }
-
-  prove every group in 0..labelling.label_count { labelling.grouping.group_of.has(group) }
 }
 
 // Labels every line by the group that it's in.

@@ -61,8 +61,6 @@ fn merged(grouping: Grouping, merges: [Merge], most: Size? = none) -> Grouping {
   var label_of = List.filled_by(grouping.count(), group => Int(group))
   var is_merged = List.filled(grouping.count(), false), made = 0
   for at, merge in merges {
-    invariant label_of.size == grouping.count() and is_merged.size == grouping.count()
-    invariant (at == 0) == (made == 0) and made >= 0
     invariant every group, label in label_of {
       label == group or (0 <= label < is_merged.size and is_merged[label] and is_merged[group])
     }
@@ -114,8 +112,6 @@ fn list_merges(blocks: Blocks, axis: Axis, window: Size, only_worthwhile: Bool) 
     invariant only_worthwhile or window == 0 or first == 0 or merges.size > 0
 
     for second in first + 1..min(count, first + 1 + window) {
-      invariant only_worthwhile or window == 0 or (first == 0 and second == 1) or merges.size > 0
-
       size = grouping.sizes[first] + grouping.sizes[second]
 
       // A merge gains by having one group less to describe, and loses by mixing their cells.

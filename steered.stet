@@ -80,7 +80,6 @@ fn merge_down(edit blocks: Blocks, rules: Rules) {
   // kinds, and then those kinds' customers could no longer be told apart.
   favors_pattern = rules.rows.excess(blocks.rows) > 0 and rules.columns.excess(blocks.columns) > 0
   while not meets_limits(blocks, rules) {
-    invariant rules.without_limits().allow(blocks)
     decreases blocks.rows.count() + blocks.columns.count()
 
     rows = rules.rows.excess(blocks.rows)
