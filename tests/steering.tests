@@ -91,6 +91,13 @@ test "a new row joins the held group that it's most like" {
     == [(8, 5, false), (2, 5, true)]
 }
 
+test "a new row that fits two held groups equally well joins the one that's listed first" {
+  table = table_of(3, 2, (r, c) => r == c)
+  (first, second) = each((4, 9), (9, 4))
+  found = cluster_with(table, held([first, second, none]), held([0, 1]))
+  expect found.rows().group_of == [0, 1, 0] and found.row_labels == [first, second]
+}
+
 test "lines with no label make no new group, however well that would pay" {
   found = cluster_with(table_a(), held([3, none, 3, none, 3, none, 3, none]))
   expect found.rows().sizes == [8] and found.row_labels == [3]
