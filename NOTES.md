@@ -1,7 +1,11 @@
 # Notes
 
 ## Open questions about the spec
-None.
+- **Under limits on both sides, should the answer be the shortest, or keep the kinds apart?** The
+  ticket on steering asks for both, and in its shop (case 6) they conflict. Within 10 by 10 groups,
+  a description that mixes kinds is up to 2% shorter, but often has only 70% to 90% of customers
+  with their own kind. The case asks for 95%, so the search merges in a way that keeps the kinds
+  apart, and doesn't look for the other.
 
 ## Rules that must always hold
 They hold for a steered answer too.
@@ -29,14 +33,11 @@ They hold for a steered answer too.
 - If splitting the most mixed group doesn't help, the next most mixed is tried. A split that doesn't
   pay is never kept, even if later ones would make up for it.
 - Regrouping goes on while it saves anything, however little.
-- Labels are a start or are held. Only which lines share a label matters, and not its value.
-- In a start, the lines with no label begin as one more group, and a side with no list begins as one
-  group. The beginning groups come back if the search finds nothing shorter.
-- On a held side, a line with no label joins the group that regrouping chooses for it.
-- If the answer without limits meets them, it's the answer with them too. A start may have more
-  groups than its limit.
-- With nothing held, the answer is never longer than one block. If the beginning groups meet the
-  limits and every held line has a label, it's never longer than they are.
-- Steering is refused for a list of the wrong length, a limit below 1, a held side that has lines
-  but no label, a held side with more groups than its limit, or labels that would begin with more
-  than 10 million blocks.
+- On a held side, the lines with no label are first placed by the labelled lines alone, and then
+  regrouped along with them. So one new line's group can depend on the other new lines.
+- If a new line fits several held groups equally well, it joins the one whose label comes first in
+  the list.
+- A held side's lines with no label don't count as a group, against its limit or the 10 million
+  blocks. A start's do count toward the blocks.
+- If steering has several faults, the rows' is reported before the columns', and too many blocks
+  last.
