@@ -1,11 +1,13 @@
 # Notes
 
 ## Open questions about the spec
-- **Under limits on both sides, should the answer be the shortest, or keep the kinds apart?** The
-  ticket on steering asks for both, and in its shop (case 6) they conflict. Within 10 by 10 groups,
-  a description that mixes kinds is up to 2% shorter, but often has only 70% to 90% of customers
-  with their own kind. The case asks for 95%, so the search merges in a way that keeps the kinds
-  apart, and doesn't look for the other.
+- **What should a least size do to a held group that's smaller?** The ticket doesn't say. Sending
+  its members elsewhere would break rule 7, and returning it would break rule 9. So it's filled up
+  with lines that have no label, even ones that fit another group better. If there are too few of
+  those, the steering is refused.
+- **With both limits and least sizes, which "same answer" wins?** The answer without least sizes may
+  meet them, while a different answer without limits meets those. Each was promised. The one without
+  least sizes is returned, since that promise is the newer.
 
 ## Rules that must always hold
 They hold for a steered answer too.
@@ -19,6 +21,7 @@ They hold for a steered answer too.
 7. On a held side, two labelled lines share a group exactly when they share a label, and there are
    as many groups as labels.
 8. No side has more groups than its limit.
+9. No group that's returned has fewer members than its side's least size.
 
 ## Other rules that a user would notice
 - Row groups are numbered from the most filled cells to the fewest. Each column group is placed by
@@ -41,3 +44,4 @@ They hold for a steered answer too.
   blocks. A start's do count toward the blocks.
 - If steering has several faults, the rows' is reported before the columns', and too many blocks
   last.
+- Under limits on both sides, keeping the kinds apart is worth a slightly longer description.
