@@ -115,7 +115,7 @@ pub fn Grouping.display_order(self) -> List<Int> {
   order
 }
 
-fn tally(labels: [Int], label_count: Size) -> List<Int> {
+internal fn tally(labels: [Int], label_count: Size) -> List<Int> {
   proved require every label in labels { 0 <= label < label_count }
   claim result.size == label_count
   claim every label, size in result { size == labels.count(each => each == label) }

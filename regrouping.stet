@@ -1,9 +1,9 @@
 // Moves each row, or each column, to the group that describes it most briefly.
 
 import ./blocks { Blocks, total_length }
-import ./groupings { Grouping }
+import ./groupings { Grouping, tally }
 import ./labellings { Labelling, keeps_every_group, keeps_places }
-import ./rules { Rule, Rules }
+import ./rules { Groups, Rule, Rules }
 import ./tables { Axis }
 
 // Regroups the rows and the columns in turn, until neither shortens the description.
@@ -22,7 +22,7 @@ internal fn regroup(edit blocks: Blocks) {
 }
 
 // Regroups one axis, and says whether that shortened the description. If not, nothing changes.
-internal fn regroup_once(edit blocks: Blocks, axis: Axis, rule: Rule = :free) -> Bool {
+internal fn regroup_once(edit blocks: Blocks, axis: Axis, rule: Rule = Rule {}) -> Bool {
   claim result == regrouping_helps(old blocks, axis, rule)
   claim if result {
     total_length(blocks) < total_length(old blocks)
@@ -49,7 +49,8 @@ internal spec fn regrouping_helps(blocks: Blocks, axis: Axis, rule: Rule) -> Boo
     and total_length(candidate) < total_length(blocks)
 }
 
-// Moves each line of one axis to its cheapest group. Returns none if they're all there already.
+// Moves each line of one axis to its cheapest group, as far as the rule allows. Returns none if no
+// line moves.
 fn regrouped(blocks: Blocks, axis: Axis, rule: Rule) -> Blocks? {
   claim if result is some(moved) and rule.allows(blocks.grouping(axis)) {
     rule.allows(moved.grouping(axis))
@@ -57,16 +58,46 @@ fn regrouped(blocks: Blocks, axis: Axis, rule: Rule) -> Blocks? {
 
   grouping = blocks.grouping(axis)
   if grouping.count() < 2 { return none }
-  labels = cheapest_groups(blocks, axis, rule)
+  var labels = cheapest_groups(blocks, axis, rule)
+  if rule.least_size > 1 { hold_back(edit labels, blocks, axis, rule.least_size) }
   if labels == grouping.group_of { return none }
   blocks.with_grouping(axis, Grouping.of(labels, grouping.count()))
 }
+
+// Undoes the moves that save least, out of each group that they'd leave too small. That can leave
+// another too small in its turn. A group that everyone leaves is just dropped.
+fn hold_back(edit labels: List<Int>, blocks: Blocks, axis: Axis, least_size: Int) {
+  before = blocks.grouping(axis)
+  prices = Prices.of(blocks, axis)
+  var leavers = List.filled(before.count(), List<Move>())
+  for line, group in before.group_of {
+    if labels[line] == group { continue }
+    leavers[group].push(Move {
+      line,
+      cost: prices.of_move(blocks, axis, line, labels[line], group),
+    })
+  }
+
+  for edit moves in leavers { moves.sort_by(move => -move.cost) }
+  var sizes = tally(labels, before.count())
+  while sizes.find_where(size => 0 < size < least_size) is some(group) {
+    decreases leavers.sum(moves => moves.size)
+
+    back = leavers[group].pop() else panic("it was large enough with all of its members")
+    sizes[labels[back.line]] -= 1
+    sizes[group] += 1
+    labels[back.line] = group
+  }
+}
+
+// A line, and the bits that it would add to put it in some other group.
+type Move { line: Int, cost: F64 }
 
 // Sends each line with no label from the last group, where they begin, to its cheapest labelled
 // one. So the prices are those of the labelled lines alone.
 internal fn place_unlabelled(edit blocks: Blocks, axis: Axis, labelling: Labelling) {
   proved require keeps_places(blocks.grouping(axis).group_of, labelling)
-  claim Rule.held(labelling).allows(blocks.grouping(axis))
+  claim Groups.held(labelling).allow(blocks.grouping(axis))
   claim identical(blocks.grouping(axis.other), (old blocks).grouping(axis.other))
   claim identical(blocks.table, old blocks.table)
   claim if (old blocks).grouping(axis).count() == labelling.label_count {
@@ -74,7 +105,7 @@ internal fn place_unlabelled(edit blocks: Blocks, axis: Axis, labelling: Labelli
   }
 
   if blocks.grouping(axis).count() == labelling.label_count { return }
-  labels = cheapest_groups(blocks, axis, :held(labelling))
+  labels = cheapest_groups(blocks, axis, Rule { groups: :held(labelling) })
   proof keeps_every_group(labels, labelling)
   blocks = blocks.with_grouping(axis, Grouping.of(labels, labelling.label_count))
 }
@@ -108,17 +139,35 @@ fn Prices.of(blocks: Blocks, axis: Axis) -> Prices {
   Prices { empty_line, filled_cell }
 }
 
+// How much more a line costs in one group than in another.
+fn Prices.of_move(self, blocks: Blocks, axis: Axis, line: Int, from: Int, to: Int) -> F64 {
+  crossing_of = blocks.grouping(axis.other).group_of
+  var cost = @empty_line[to] - @empty_line[from]
+  for position in blocks.table.lines(axis).filled_in(line) {
+    extras = @filled_cell[crossing_of[position]]
+    cost += extras[to] - extras[from]
+  }
+
+  cost
+}
+
 // Returns the cheapest group for each line that may move. In a tie, a line stays where it is, or if
 // it may not, takes the first.
-simd fn cheapest_groups(blocks: Blocks, axis: Axis, rule: Rule = :free) -> List<Int> {
-  claim if rule is :held(labelling) and keeps_places(blocks.grouping(axis).group_of, labelling) {
+simd fn cheapest_groups(blocks: Blocks, axis: Axis, rule: Rule = Rule {}) -> List<Int> {
+  claim if rule.groups is :held(labelling)
+      and keeps_places(blocks.grouping(axis).group_of, labelling) {
     keeps_places(result, labelling)
   }
 
   prices = Prices.of(blocks, axis)
   lines = blocks.table.lines(axis)
   crossing_of = blocks.grouping(axis.other).group_of
-  choices = if rule is :held(labelling) { labelling.label_count } else { prices.empty_line.size }
+  choices = if rule.groups is :held(labelling) {
+    labelling.label_count
+  } else {
+    prices.empty_line.size
+  }
+
   var labels = copy blocks.grouping(axis).group_of, costs = copy prices.empty_line
   for line in 0..labels.size {
     if not rule.lets_move(line) { continue }

@@ -116,6 +116,35 @@ test "on a held side, only the lines with no label are regrouped" {
   // Rows 3 and 7 are both in the wrong group.
   labelling = Labelling.of([0, 0, 0, 1, 1, 1, 1, none])
   var blocks = cut(two_blocks(), [0, 0, 0, 1, 1, 1, 1, 0], [0, 0, 0, 0, 1, 1, 1, 1, 1, 1])
-  expect regroup_once(edit blocks, :rows, :held(labelling))
+  expect regroup_once(edit blocks, :rows, Rule { groups: :held(labelling) })
   expect blocks.rows.group_of == [0, 0, 0, 1, 1, 1, 1, 1]
+}
+
+// The first two rows belong with the next four, and the second is the plainer case.
+fn two_leavers() -> Table {
+  drawn(["....#####.", "....######"] + List.filled(4, "....######") + List.filled(3, "####......"))
+}
+
+test "a group at its least size keeps the lines that would save least by leaving" {
+  (least_size, expected) = each((3, [1, 1]), (4, [0, 1]))
+  var blocks = cut(two_leavers(), [0, 0, 1, 1, 1, 1, 0, 0, 0], [0, 0, 0, 0, 1, 1, 1, 1, 1, 1])
+  expect regroup_once(edit blocks, :rows, Rule { least_size })
+  expect blocks.rows.group_of == expected[..] + [1, 1, 1, 1, 0, 0, 0]
+}
+
+test "holding a line back can hold back another, from the group that it was to join" {
+  var labels: List<Int> = [0, 1, 1, 2, 2, 2, 0, 2]
+  blocks = cut(two_blocks(), [0, 0, 1, 1, 2, 2, 2, 2], [0, 0, 0, 0, 1, 1, 1, 1, 1, 1])
+  hold_back(edit labels, blocks, :rows, 2)
+  expect labels == [0, 1, 1, 2, 2, 2, 0, 2]
+
+  labels[6] = 2
+  hold_back(edit labels, blocks, :rows, 2)
+  expect labels == blocks.rows.group_of
+}
+
+test "a group that everyone leaves is dropped, whatever the least size" {
+  var blocks = cut(two_blocks(), [1, 1, 1, 0, 0, 2, 2, 2], [0, 0, 0, 0, 1, 1, 1, 1, 1, 1])
+  expect regroup_once(edit blocks, :rows, Rule { least_size: 2 })
+  expect blocks.rows.group_of == [0, 0, 0, 0, 1, 1, 1, 1]
 }

@@ -8,12 +8,21 @@ import ./tables { Axis }
 // The most groups that a side can have.
 internal type Limit = Int where it >= 1
 
-// A held side keeps its labelled lines where they are, and is never split or merged.
-internal type Rule = free | limited(Limit) | held(Labelling)
+// The fewest members that a group may have.
+internal type LeastSize = Int where it >= 1
 
-internal data Rules { rows: Rule = :free, columns: Rule = :free }
+// A held side keeps its labelled lines where they are, and is never split or merged.
+internal type Groups = free | limited(Limit) | held(Labelling)
+
+internal data Rule { groups: Groups = :free, least_size: LeastSize = 1 }
+
+internal data Rules { rows: Rule = Rule {}, columns: Rule = Rule {} }
 
 internal spec fn Rule.allows(self, grouping: Grouping) -> Bool {
+  @groups.allow(grouping) and every size in grouping.sizes { size >= @least_size }
+}
+
+internal spec fn Groups.allow(self, grouping: Grouping) -> Bool {
   match self {
     :free => true
     :limited(limit) => grouping.sizes.size <= limit
@@ -41,12 +50,12 @@ internal fn Rules.with_rule(self, axis: Axis, take rule: Rule) -> Rules {
 }
 
 internal fn Rule.lets_move(self, line: Int) -> Bool {
-  self is not :held(labelling) or not labelling.is_labelled(line)
+  @groups is not :held(labelling) or not labelling.is_labelled(line)
 }
 
 // Returns how many of the wanted new groups may be added to this many.
 internal fn Rule.room_for(self, wanted: Size, count: Size) -> Size {
-  match self {
+  match @groups {
     :free => wanted
     :limited(limit) => min(wanted, max(limit - count, 0))
     :held(_) => 0
@@ -55,7 +64,12 @@ internal fn Rule.room_for(self, wanted: Size, count: Size) -> Size {
 
 // How many groups over its limit a side is.
 internal fn Rule.excess(self, grouping: Grouping) -> Size {
-  if self is :limited(limit) { max(grouping.count() - limit, 0) } else { 0 }
+  if @groups is :limited(limit) { max(grouping.count() - limit, 0) } else { 0 }
+}
+
+// How many groups are under the least size.
+internal fn Rule.small_count(self, grouping: Grouping) -> Size {
+  grouping.sizes.count(size => size < @least_size)
 }
 
 internal fn Rules.without_limits(self) -> Rules {
@@ -63,5 +77,5 @@ internal fn Rules.without_limits(self) -> Rules {
 }
 
 fn Rule.without_limit(self) -> Rule {
-  if self is :limited(_) { :free } else { self }
+  if @groups is :limited(_) { Rule { least_size: @least_size } } else { self }
 }

@@ -54,7 +54,7 @@ internal fn settle(edit blocks: Blocks, rules: Rules = Rules {}) {
           and every done in Axis.all[..at] { not regrouping_helps(start, done, rules.on(done)) })
 
       _ = regroup_once(edit blocks, axis, rules.on(axis))
-      if rules.on(axis) is not :held(_) { _ = merge_alike(edit blocks, axis) }
+      if rules.on(axis).groups is not :held(_) { _ = merge_alike(edit blocks, axis) }
     }
 
     if blocks.length.total() == before { return }
@@ -69,7 +69,9 @@ fn try_split(edit blocks: Blocks, axis: Axis, group: Int, rules: Rules = Rules {
 
   if rules.on(axis).room_for(1, blocks.grouping(axis).count()) == 0 { return }
   strip = Strip.of(blocks, axis, group)
-  if split_by_counts(blocks, strip) is some(split) and blocks.keep_if_shorter(split) { return }
+  if split_by_counts(blocks, strip) is some(split) and keep_split(edit blocks, split, rules) {
+    return
+  }
 
   // A pattern divides crossing groups too.
   crossing_count = blocks.grouping(axis.other).count()
@@ -79,10 +81,17 @@ fn try_split(edit blocks: Blocks, axis: Axis, group: Int, rules: Rules = Rules {
     invariant identical(blocks, old blocks)
 
     if split_by_pattern(blocks, strip, reach, room) is some(split)
-        and blocks.keep_if_shorter(split) {
+        and keep_split(edit blocks, split, rules) {
       return
     }
   }
+}
+
+// Changes to the split if it meets the least sizes and is shorter, and says whether it did.
+fn keep_split(edit blocks: Blocks, take split: Blocks, rules: Rules) -> Bool {
+  rules.rows.small_count(split.rows) == 0
+    and rules.columns.small_count(split.columns) == 0
+    and blocks.keep_if_shorter(split)
 }
 
 // Lists the groups of both axes that might be split, by the bits that a member's cells take.

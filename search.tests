@@ -139,7 +139,7 @@ test "shops are told apart however their sales are skewed" (
 }
 
 fn holding(axis: Axis, labels: [Int?]) -> Rules {
-  rule = Rule.held(Labelling.of(labels))
+  rule = Rule { groups: :held(Labelling.of(labels)) }
   if axis is :rows { Rules { rows: rule } } else { Rules { columns: rule } }
 }
 
@@ -163,8 +163,27 @@ test "no split takes either side over its limit" {
   planted = plant(each(0..3), sizes, sizes, (r, c) => diagonal(r, c, 0.9, 0.05))
   (rows, columns) = each((3, 3), (2, 5), (5, 2), (1, 9))
   var blocks = Blocks.whole(Frozen.of(planted.table))
-  shorten(edit blocks, Rules { rows: :limited(rows), columns: :limited(columns) })
+  rules = Rules {
+    rows: Rule { groups: :limited(rows) },
+    columns: Rule { groups: :limited(columns) },
+  }
+
+  shorten(edit blocks, rules)
 
   // On a diagonal, a group only pays if the other side has one to match.
   expect blocks.rows.count() == min(rows, columns) and blocks.columns.count() == min(rows, columns)
+}
+
+test "the search makes no group that's under its side's least size" {
+  sizes = [30, 20, 6, 4]
+  planted = plant(each(0..3), sizes, sizes, (r, c) => diagonal(r, c, 0.9, 0.05))
+  (rows, columns) = each((5, 5), (1, 12), (12, 1), (25, 8))
+  var blocks = Blocks.whole(Frozen.of(planted.table))
+  shorten(edit blocks, Rules {
+    rows: Rule { least_size: rows },
+    columns: Rule { least_size: columns },
+  })
+
+  expect blocks.rows.count() > 1 and blocks.rows.sizes.all(size => size >= rows)
+  expect blocks.columns.count() > 1 and blocks.columns.sizes.all(size => size >= columns)
 }

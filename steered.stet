@@ -44,7 +44,7 @@ internal spec fn can_begin(blocks: Blocks, rules: Rules) -> Bool {
 }
 
 spec fn can_begin_side(grouping: Grouping, rule: Rule) -> Bool {
-  if rule is :held(labelling) {
+  if rule.groups is :held(labelling) {
     keeps_places(grouping.group_of, labelling)
   } else {
     rule.allows(grouping)
@@ -52,14 +52,15 @@ spec fn can_begin_side(grouping: Grouping, rule: Rule) -> Bool {
 }
 
 internal spec fn is_all_labelled(rules: Rules) -> Bool {
-  (rules.rows is not :held(rows) or rows.label_count == rows.grouping.sizes.size)
-    and (rules.columns is not :held(columns) or columns.label_count == columns.grouping.sizes.size)
+  (rules.rows.groups is not :held(rows) or rows.label_count == rows.grouping.sizes.size)
+    and (rules.columns.groups is not :held(columns)
+      or columns.label_count == columns.grouping.sizes.size)
 }
 
 // If nothing is held, the description is no longer than that of one block.
 internal spec fn beats_one_block(blocks: Blocks, rules: Rules) -> Bool {
-  rules.rows is :held(_)
-    or rules.columns is :held(_)
+  rules.rows.groups is :held(_)
+    or rules.columns.groups is :held(_)
     or total_length(blocks) <= total_length(Blocks.whole(blocks.table))
 }
 
@@ -102,8 +103,8 @@ fn search_from(take first: Blocks, rules: Rules) -> Blocks {
 
   var blocks = first
   fit_other_side(edit blocks, if blocks.rows.count() > 1 { :rows } else { :columns }, rules)
-  if rules.rows is :held(labelling) { place_unlabelled(edit blocks, :rows, labelling) }
-  if rules.columns is :held(labelling) { place_unlabelled(edit blocks, :columns, labelling) }
+  if rules.rows.groups is :held(labelling) { place_unlabelled(edit blocks, :rows, labelling) }
+  if rules.columns.groups is :held(labelling) { place_unlabelled(edit blocks, :columns, labelling) }
   thin_out(edit blocks, rules)
   improve(edit blocks, rules)
   blocks
@@ -120,14 +121,15 @@ fn fit_other_side(edit blocks: Blocks, axis: Axis, rules: Rules) {
   }
 
   if blocks.grouping(axis).count() < 2 or blocks.grouping(axis.other).count() != 1 { return }
-  if rules.on(axis.other) is :held(_) { return }
-  if rules.on(axis) is :held(labelling) and labelling.is_mostly_unlabelled() {
+  if rules.on(axis.other).groups is :held(_) { return }
+  if rules.on(axis).groups is :held(labelling) and labelling.is_mostly_unlabelled() {
     // A few labelled lines may not pay for any split, so all of the lines are searched afresh.
     var unsteered = Blocks.whole(blocks.table)
-    shorten(edit unsteered, rules.with_rule(axis, :free))
+    shorten(edit unsteered, rules.with_rule(axis, Rule {}))
     blocks = blocks.with_grouping(axis.other, unsteered.grouping(axis.other))
   } else {
-    shorten(edit blocks, rules.with_rule(axis, :held(Labelling.of_groups(blocks.grouping(axis)))))
+    still = Rule { groups: :held(Labelling.of_groups(blocks.grouping(axis))) }
+    shorten(edit blocks, rules.with_rule(axis, still))
   }
 }
 
@@ -149,7 +151,7 @@ fn thin_out(edit blocks: Blocks, rules: Rules) {
 
 fn merge_nearby(edit blocks: Blocks, axis: Axis, rule: Rule) -> Bool {
   count = blocks.grouping(axis).count()
-  if rule is :held(_) or count * count <= pairs_per_round { return false }
+  if rule.groups is :held(_) or count * count <= pairs_per_round { return false }
   merge_alike(edit blocks, axis, window: pairs_per_round.ceil_div(count))
 }
 
@@ -171,5 +173,5 @@ fn improve(edit blocks: Blocks, rules: Rules) {
 }
 
 fn fewest(grouping: Grouping, rule: Rule) -> Grouping {
-  if rule is :held(_) { grouping } else { Grouping.whole(grouping.group_of.size) }
+  if rule.groups is :held(_) { grouping } else { Grouping.whole(grouping.group_of.size) }
 }

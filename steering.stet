@@ -117,9 +117,9 @@ internal fn Plan.of(steering: Steering, side: Axis, line_count: Side) -> Plan fa
     result.rule.allows(result.first)
   }
 
-  var rule = Rule.free
+  var rule = Rule {}
   if steering.limit is some(limit) {
-    rule = :limited(Limit.of(limit) else fail :bad_limit(side, limit))
+    rule.groups = :limited(Limit.of(limit) else fail :bad_limit(side, limit))
   }
 
   labels = steering.labels else return Plan { first: Grouping.whole(line_count), rule }
@@ -128,16 +128,17 @@ internal fn Plan.of(steering: Steering, side: Axis, line_count: Side) -> Plan fa
   labelling = Labelling.of(entries)
   if labels is :start(_) { return Plan { first: labelling.grouping, rule } }
   if line_count > 0 and labelling.label_count == 0 { fail :no_label(side) }
-  if rule is :limited(limit) and labelling.label_count > limit {
+  if rule.groups is :limited(limit) and labelling.label_count > limit {
     fail :over_limit(side, labelling.label_count, limit)
   }
 
-  Plan { first: labelling.grouping, rule: :held(labelling) }
+  rule.groups = :held(labelling)
+  Plan { first: labelling.grouping, rule }
 }
 
 // The plan's rule is the one that was asked for.
 internal spec fn is_plan_for(plan: Plan, steering: Steering) -> Bool {
-  match plan.rule {
+  match plan.rule.groups {
     :free => steering.labels is not :held(_) and steering.limit is none
     :limited(limit) => steering.labels is not :held(_) and steering.limit == limit
     :held(labelling) => {
@@ -163,7 +164,7 @@ internal proof fn meets_steering(
 
 // How many groups the side begins with. On a held side, the lines with no label don't make one.
 internal fn Plan.group_count(self) -> Size {
-  if @rule is :held(labelling) { labelling.label_count } else { @first.count() }
+  if @rule.groups is :held(labelling) { labelling.label_count } else { @first.count() }
 }
 
 // The label of each group that was found, if the side is held.
