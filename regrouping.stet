@@ -84,14 +84,49 @@ fn hold_back(edit labels: List<Int>, blocks: Blocks, axis: Axis, least_size: Int
     decreases leavers.sum(moves => moves.size)
 
     back = leavers[group].pop() else panic("it was large enough with all of its members")
-    sizes[labels[back.line]] -= 1
-    sizes[group] += 1
-    labels[back.line] = group
+    move_to(edit labels, edit sizes, back.line, group)
   }
+}
+
+// Brings each group that's too small up to the least size, with the lines that cost least to move
+// there from groups that can spare them. There have to be enough that may move.
+internal fn fill_up(edit blocks: Blocks, axis: Axis, rule: Rule) {
+  before = blocks.grouping(axis)
+  if rule.small_count(before) == 0 { return }
+  prices = Prices.of(blocks, axis)
+  var labels = copy before.group_of, sizes = copy before.sizes
+  for group in 0..before.count() {
+    if sizes[group] >= rule.least_size { continue }
+    var moves = List<Move>()
+    for line, from in labels {
+      if sizes[from] <= rule.least_size or not rule.lets_move(line) { continue }
+      moves.push(Move { line, cost: prices.of_move(blocks, axis, line, from, group) })
+    }
+
+    var cheapest = Heap.of(moves, is_cheaper)
+    while sizes[group] < rule.least_size {
+      decreases cheapest.size
+
+      line = (cheapest.pop(is_cheaper) else panic("there are enough lines")).line
+      if sizes[labels[line]] > rule.least_size { move_to(edit labels, edit sizes, line, group) }
+    }
+  }
+
+  blocks = blocks.with_grouping(axis, Grouping.of(labels, sizes.size))
+}
+
+fn move_to(edit labels: [Int], edit sizes: [Int], line: Int, group: Int) {
+  sizes[labels[line]] -= 1
+  sizes[group] += 1
+  labels[line] = group
 }
 
 // A line, and the bits that it would add to put it in some other group.
 type Move { line: Int, cost: F64 }
+
+fn is_cheaper(a: Move, b: Move) -> Bool {
+  a.cost < b.cost or (a.cost == b.cost and a.line < b.line)
+}
 
 // Sends each line with no label from the last group, where they begin, to its cheapest labelled
 // one. So the prices are those of the labelled lines alone.

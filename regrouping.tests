@@ -148,3 +148,34 @@ test "a group that everyone leaves is dropped, whatever the least size" {
   expect regroup_once(edit blocks, :rows, Rule { least_size: 2 })
   expect blocks.rows.group_of == [0, 0, 0, 0, 1, 1, 1, 1]
 }
+
+test "a small group is filled up with the lines that fit it best, from groups that can spare them" {
+  // Rows 1 and 2 are the most like row 0, but their group has no line to spare.
+  table = drawn(["####....", "###.....", "###.....", "....####", "#....###", "....####"])
+  var blocks = cut(table, [0, 1, 1, 2, 2, 2], [0, 0, 0, 0, 1, 1, 1, 1])
+  fill_up(edit blocks, :rows, Rule { least_size: 2 })
+  expect blocks.rows.group_of == [0, 1, 1, 2, 0, 2]
+}
+
+test "a held group is filled up only with lines that have no label, the earliest in a tie" {
+  labelling = Labelling.of([0, 1, 1, 1, 1, none, none, none])
+  var blocks = cut(two_blocks(), [0, 1, 1, 1, 1, 1, 1, 1], [0, 0, 0, 0, 1, 1, 1, 1, 1, 1])
+  fill_up(edit blocks, :rows, Rule { groups: :held(labelling), least_size: 3 })
+  expect blocks.rows.group_of == [0, 1, 1, 1, 1, 0, 0, 1]
+}
+
+test "a move costs what a plain count of the line's bits says" (
+  seed: u8,
+  rows: [Label; 9],
+  columns: [Label; 7],
+) {
+  table = plant(seed, [9], [7], (_, _) => 0.3).table
+  blocks = cut(table, rows.map(label => Int(label)), columns.map(label => Int(label)))
+  prices = Prices.of(blocks, :rows)
+  for row, from in blocks.rows.group_of {
+    for to in 0..blocks.rows.count() {
+      plain = plain_price(blocks, row, to) - plain_price(blocks, row, from)
+      expect (prices.of_move(blocks, :rows, row, from, to) - plain).abs() < 1e-9
+    }
+  }
+}
