@@ -70,6 +70,11 @@ internal fn Labelling.is_labelled(self, line: Int) -> Bool {
   @grouping.group_of[line] < @label_count
 }
 
+// How many lines it takes for every labelled group to have this many members.
+internal fn Labelling.lines_needed(self, least_size: Int) -> Int {
+  @grouping.sizes[..@label_count].sum(size => max(size, least_size))
+}
+
 internal fn Labelling.is_mostly_unlabelled(self) -> Bool {
   @grouping.sizes.get(@label_count) is some(unlabelled) and 2 * unlabelled > @grouping.group_of.size
 }

@@ -29,13 +29,25 @@ internal fn merge_alike(edit blocks: Blocks, axis: Axis, window: Size = max_side
 
 // Makes up to `most` of the merges that cost least, even if they lengthen the description. To favor
 // a pattern is to overlook half of what two groups lose just because one is fuller than the other.
-internal fn merge_cheapest(edit blocks: Blocks, axis: Axis, most: Size, favors_pattern: Bool) {
+// If any groups are under the least size, each merge has one of those in it.
+internal fn merge_cheapest(
+  edit blocks: Blocks,
+  axis: Axis,
+  most: Size,
+  favors_pattern: Bool,
+  least_size: Int = 1,
+) {
   proved require most > 0, blocks.grouping(axis).count() > 1
   claim blocks.grouping(axis).count() < (old blocks).grouping(axis).count()
   claim identical(blocks.grouping(axis.other), (old blocks).grouping(axis.other))
   claim identical(blocks.table, old blocks.table)
 
   var merges = list_merges(blocks, axis, max_side, only_worthwhile: false)
+  sizes = blocks.grouping(axis).sizes
+  if sizes.any(size => size < least_size) {
+    merges.retain(merge => min(sizes[merge.first], sizes[merge.second]) < least_size)
+  }
+
   if favors_pattern {
     // Against a single crossing group, fullness is all that two groups can differ in.
     crossing_lines = blocks.grouping(axis.other).group_of.size

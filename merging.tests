@@ -130,3 +130,13 @@ test "a window leaves out just the merges of groups that are further apart" {
   near = worthwhile_merges(blocks, :rows).filter(merge => merge.second - merge.first <= window)
   expect worthwhile_merges(blocks, :rows, window) == near and not near.is_empty()
 }
+
+test "a group that's too small is merged, even if two others are more alike" {
+  rows = ["########........", "#######.........", "........########", "....############"]
+  groups = List.filled_by(160, row => row / 50)
+  var blocks =
+    cut(drawn(groups.map(group => rows[group])), groups, List.filled_by(16, at => Int(at)))
+  least_size = each(10, 11)
+  merge_cheapest(edit blocks, :rows, 1, favors_pattern: false, least_size)
+  expect blocks.rows.sizes == if least_size == 10 { [100, 50, 10] } else { [50, 50, 60] }
+}

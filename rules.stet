@@ -62,14 +62,23 @@ internal fn Rule.room_for(self, wanted: Size, count: Size) -> Size {
   }
 }
 
-// How many groups over its limit a side is.
-internal fn Rule.excess(self, grouping: Grouping) -> Size {
-  if @groups is :limited(limit) { max(grouping.count() - limit, 0) } else { 0 }
-}
-
 // How many groups are under the least size.
 internal fn Rule.small_count(self, grouping: Grouping) -> Size {
   grouping.sizes.count(size => size < @least_size)
+}
+
+// How many groups a side has to lose: those over its limit, or those that are too small if they're
+// more. A held side can't lose any.
+internal fn Rule.excess(self, grouping: Grouping) -> Size {
+  match @groups {
+    :free => @small_count(grouping)
+    :limited(limit) => max(grouping.count() - limit, @small_count(grouping))
+    :held(_) => 0
+  }
+}
+
+internal fn Rules.without_least_sizes(self) -> Rules {
+  Rules { rows: Rule { groups: @rows.groups }, columns: Rule { groups: @columns.groups } }
 }
 
 internal fn Rules.without_limits(self) -> Rules {

@@ -4,7 +4,7 @@ import ./blocks { Blocks, total_length }
 import ./groupings { Grouping }
 import ./labellings { Labelling, keeps_places }
 import ./merging { merge_alike, merge_cheapest }
-import ./regrouping { place_unlabelled }
+import ./regrouping { fill_up, place_unlabelled }
 import ./rules { Rule, Rules }
 import ./search { settle, shorten }
 import ./tables { Axis }
@@ -21,20 +21,31 @@ internal fn steer(first: Blocks, rules: Rules) -> Blocks {
     total_length(result) <= total_length(first)
   }
 
-  var unlimited = search_from(first, rules.without_limits())
-  if meets_limits(unlimited, rules) { return unlimited }
+  // Least sizes don't change an answer that already meets them, and after that, nor do limits.
+  unbounded = search_from(first, rules.without_limits().without_least_sizes())
+  limited = bring_within(unbounded, first, rules.without_least_sizes())
+  if is_within(limited, rules) { return limited }
+  sized = bring_within(unbounded, first, rules.without_limits())
+  bring_within(sized, first, rules)
+}
 
-  // A search that stops at the limits is stuck with its first splits, so it's usually better to go
-  // past them and merge. But that can end up longer, even than the first groups, so both are tried.
-  merge_down(edit unlimited, rules)
-  improve(edit unlimited, rules)
+// Turns the answer under looser rules into one that meets these. If it does already, it's kept.
+fn bring_within(take found: Blocks, first: Blocks, rules: Rules) -> Blocks {
+  if is_within(found, rules) { return found }
+
+  // A search that stays within the rules is stuck with its first splits, so it's usually better to
+  // go past them and merge. But that can end up longer, even than the first groups, so both are
+  // tried.
+  fill_held(edit found, rules)
+  merge_down(edit found, rules)
+  improve(edit found, rules)
   within = Blocks.of(
     first.table,
     if_allowed(first.rows, rules.rows),
     if_allowed(first.columns, rules.columns),
   )
   var best = search_from(within, rules)
-  _ = best.keep_if_shorter(unlimited)
+  _ = best.keep_if_shorter(found)
   best
 }
 
@@ -64,15 +75,26 @@ internal spec fn beats_one_block(blocks: Blocks, rules: Rules) -> Bool {
     or total_length(blocks) <= total_length(Blocks.whole(blocks.table))
 }
 
-fn meets_limits(blocks: Blocks, rules: Rules) -> Bool {
-  rules.rows.excess(blocks.rows) == 0 and rules.columns.excess(blocks.columns) == 0
+// Both sides meet their limits and their least sizes.
+fn is_within(blocks: Blocks, rules: Rules) -> Bool {
+  is_side_within(blocks.rows, rules.rows) and is_side_within(blocks.columns, rules.columns)
+}
+
+fn is_side_within(grouping: Grouping, rule: Rule) -> Bool {
+  rule.excess(grouping) == 0 and rule.small_count(grouping) == 0
 }
 
 fn if_allowed(grouping: Grouping, rule: Rule) -> Grouping {
   if rule.excess(grouping) == 0 { grouping } else { Grouping.whole(grouping.group_of.size) }
 }
 
-// Merges groups until both sides are within their limits.
+// A held group that's too small can't be merged, so it takes lines that have no label.
+fn fill_held(edit blocks: Blocks, rules: Rules) {
+  if rules.rows.groups is :held(_) { fill_up(edit blocks, :rows, rules.rows) }
+  if rules.columns.groups is :held(_) { fill_up(edit blocks, :columns, rules.columns) }
+}
+
+// Merges groups until both sides are within their limits, and none is too small.
 fn merge_down(edit blocks: Blocks, rules: Rules) {
   proved require rules.without_limits().allow(blocks)
   claim rules.allow(blocks) and identical(blocks.table, old blocks.table)
@@ -80,7 +102,7 @@ fn merge_down(edit blocks: Blocks, rules: Rules) {
   // Short of groups on both sides, the cheapest merges would join the rare products of different
   // kinds, and then those kinds' customers could no longer be told apart.
   favors_pattern = rules.rows.excess(blocks.rows) > 0 and rules.columns.excess(blocks.columns) > 0
-  while not meets_limits(blocks, rules) {
+  while not is_within(blocks, rules) {
     decreases blocks.rows.count() + blocks.columns.count()
 
     rows = rules.rows.excess(blocks.rows)
@@ -88,7 +110,8 @@ fn merge_down(edit blocks: Blocks, rules: Rules) {
     axis: Axis = if rows >= columns { :rows } else { :columns }
 
     // Each round prices every pair, so it makes many merges at first, and the last few one by one.
-    merge_cheapest(edit blocks, axis, max(rows, columns).ceil_div(4), favors_pattern)
+    most = max(rows, columns).ceil_div(4)
+    merge_cheapest(edit blocks, axis, most, favors_pattern, rules.on(axis).least_size)
   }
 }
 
@@ -105,6 +128,7 @@ fn search_from(take first: Blocks, rules: Rules) -> Blocks {
   fit_other_side(edit blocks, if blocks.rows.count() > 1 { :rows } else { :columns }, rules)
   if rules.rows.groups is :held(labelling) { place_unlabelled(edit blocks, :rows, labelling) }
   if rules.columns.groups is :held(labelling) { place_unlabelled(edit blocks, :columns, labelling) }
+  fill_held(edit blocks, rules)
   thin_out(edit blocks, rules)
   improve(edit blocks, rules)
   blocks

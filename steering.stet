@@ -5,7 +5,7 @@ import ./groupings { Grouping }
 import ./labellings {
   Labelling, are_labels_of, count_labels, follows, is_labelling_of, label_of_each,
 }
-import ./rules { Limit, Rule }
+import ./rules { LeastSize, Limit, Rule }
 import ./tables { Axis, Side }
 
 // The most blocks that labels can begin with.
@@ -21,6 +21,8 @@ pub data Steering {
   labels: Labels? = none,
   // The most groups that the side can have.
   limit: Int? = none,
+  // The fewest members that a group may have.
+  least_size: Int? = none,
 }
 
 pub type SteeringError =
@@ -29,6 +31,9 @@ pub type SteeringError =
   | no_label(Axis)
   | over_limit(side: Axis, groups: Int, limit: Int)
   | too_many_blocks(row_groups: Int, column_groups: Int)
+  | bad_least_size(side: Axis, least_size: Int)
+  | too_few_lines(side: Axis, lines: Int, least_size: Int)
+  | held_too_small(side: Axis, missing: Int, least_size: Int)
 
 SteeringError is Shown {
   fn text(self) -> Text {
@@ -44,6 +49,14 @@ SteeringError is Shown {
       :too_many_blocks(row_groups, column_groups) => {
         groups = "{row_groups} row groups by {column_groups} column groups"
         "the labels would begin with {groups}, which is over {max_first_blocks} blocks"
+      }
+      :bad_least_size(side, least_size) =>
+        "the least size for the {side.name} has to be at least 1, and not {least_size}"
+      :too_few_lines(side, lines, least_size) =>
+        "the least size for the {side.name} is {least_size}, but the table has only {lines}"
+      :held_too_small(side, missing, least_size) => {
+        problem = "the {side.name} are held in groups that can't all reach their least size"
+        "{problem} of {least_size}, which would take {missing} more with no label"
       }
     }
   }
@@ -122,6 +135,11 @@ internal fn Plan.of(steering: Steering, side: Axis, line_count: Side) -> Plan fa
     rule.groups = :limited(Limit.of(limit) else fail :bad_limit(side, limit))
   }
 
+  if steering.least_size is some(least_size) {
+    rule.least_size = LeastSize.of(least_size) else fail :bad_least_size(side, least_size)
+    if 0 < line_count < least_size { fail :too_few_lines(side, line_count, least_size) }
+  }
+
   labels = steering.labels else return Plan { first: Grouping.whole(line_count), rule }
   entries = labels.entries()
   if entries.size != line_count { fail :wrong_length(side, entries.size, line_count) }
@@ -132,6 +150,8 @@ internal fn Plan.of(steering: Steering, side: Axis, line_count: Side) -> Plan fa
     fail :over_limit(side, labelling.label_count, limit)
   }
 
+  missing = labelling.lines_needed(rule.least_size) - line_count
+  if missing > 0 { fail :held_too_small(side, missing, rule.least_size) }
   rule.groups = :held(labelling)
   Plan { first: labelling.grouping, rule }
 }

@@ -25,6 +25,8 @@ fn held(take labels: List<Int?>) -> Steering { Steering { labels: :held(labels) 
 
 fn at_most(limit: Int) -> Steering { Steering { limit } }
 
+fn at_least(least_size: Int) -> Steering { Steering { least_size } }
+
 fn bits(found: Clustering) -> Text { found.length().bits().to_fixed(2) }
 
 fn is_same(a: Clustering, b: Clustering) -> Bool {
@@ -227,4 +229,86 @@ test "a list of the wrong length is refused" {
 test "labels that would begin with over 10 million blocks are refused" {
   lines = start(List.filled_by(4000, line => some(Int(line))))
   expect cluster_with(Table.new(4000, 4000, []), lines, lines) fails :too_many_blocks(4000, 4000)
+}
+
+test "least sizes that the usual answer meets change nothing" {
+  least = at_least(each(1, 4))
+  found = cluster_with(three_blocks(), least, least)
+  expect is_same(found, cluster(three_blocks())) and bits(found) == "124.87"
+  expect found.rows().sizes == [8, 6, 4] and found.columns().sizes == [8, 6, 4]
+
+  tight = cluster_with(table_a(), at_least(4), at_least(3))
+  expect is_same(tight, cluster(table_a())) and bits(tight) == "44.52"
+}
+
+test "a block that's too small joins the next, whichever way that's asked for" {
+  five = Steering { ..start(List.filled_by(18, line => some(block_of(line)))), least_size: 5 }
+  (rows, columns) = each(
+    (at_least(5), at_least(5)),
+    (five, five),
+    (at_least(8), at_least(8)),
+    (at_most(2), at_least(5)),
+    (at_least(7), Steering {}),
+  )
+
+  found = cluster_with(three_blocks(), rows, columns)
+  halves = List.filled(8, 0) + List.filled(10, 1)
+  expect found.rows().group_of == halves and found.columns().group_of == halves
+  expect bits(found) == "174.43"
+  expect found.surprises(1).map(each => (each.cell.row, each.cell.column, each.is_filled))
+    == [(8, 14, false)]
+}
+
+test "a least size of over half a side leaves one block" {
+  found = cluster_with(three_blocks(), at_least(each(10, 18)))
+  expect found.rows().count() == 1 and found.columns().count() == 1 and bits(found) == "315.24"
+
+  narrow = cluster_with(table_a(), columns: at_least(4))
+  expect narrow.rows().count() == 1 and narrow.columns().count() == 1 and bits(narrow) == "55.55"
+}
+
+test "a shop's kinds of customer stay apart when its heavy buyers are too few for a group" {
+  set_time_limit(120s)
+  found = cluster_with(shop(each(0..3)), at_least(200))
+  expect found.rows().sizes.all(size => size >= 200) and told_apart(found) >= 4750
+}
+
+test "a held group reaches its least size with lines that have no label" {
+  // Only rows 3 and 5 would join row 1 by themselves.
+  labels = held([7, -3, 7, none, 7, none, none, 7])
+  expect cluster_with(table_a(), Steering { ..labels, least_size: 3 }, held([0, 1, 0, 1, 0, 1]))
+      .rows().group_of
+    == [0, 1, 0, 1, 0, 1, 0, 0]
+  expect cluster_with(table_a(), Steering { ..labels, least_size: 4 }).rows().group_of
+    == [0, 1, 0, 1, 0, 1, 1, 0]
+}
+
+test "held groups that can't all reach their least size are refused" {
+  columns = Steering { ..held([0, 1, 0, 1, 0, each(some(0), none)]), least_size: 4 }
+  expect cluster_with(table_a(), columns: columns) fails :held_too_small(:columns, 2, 4)
+
+  // There are enough lines for two groups of 3, but the labelled ones can't move.
+  uneven = Steering { ..held([0, 1, 0, 0, 0, none]), least_size: 3 }
+  expect cluster_with(table_a(), columns: uneven) fails :held_too_small(:columns, 1, 3)
+  expect "{SteeringError.held_too_small(:columns, 1, 3)}"
+    == "the columns are held in groups that can't all reach their least size of 3, which would take 1 more with no label"
+}
+
+test "a least size below 1, or above the number of lines, is refused" {
+  expect cluster_with(table_a(), at_least(0)) fails :bad_least_size(:rows, 0)
+  expect cluster_with(Table.new(0, 0, []), columns: at_least(-1)) fails :bad_least_size(
+    :columns,
+    -1,
+  )
+  expect cluster_with(table_a(), columns: at_least(7)) fails :too_few_lines(:columns, 6, 7)
+  expect "{SteeringError.bad_least_size(:rows, 0)}"
+    == "the least size for the rows has to be at least 1, and not 0"
+  expect "{SteeringError.too_few_lines(:columns, 6, 7)}"
+    == "the least size for the columns is 7, but the table has only 6"
+}
+
+test "a side with no lines can have any least size" {
+  rows = Steering { ..each(Steering {}, start([]), held([])), least_size: each(5, Int.max_value()) }
+  found = cluster_with(Table.new(0, 3, []), rows)
+  expect found.rows().count() == 0 and found.columns().count() == 1
 }
