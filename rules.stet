@@ -53,11 +53,16 @@ internal fn Rule.lets_move(self, line: Int) -> Bool {
   @groups is not :held(labelling) or not labelling.is_labelled(line)
 }
 
-// Returns how many of the wanted new groups may be added to this many.
-internal fn Rule.room_for(self, wanted: Size, count: Size) -> Size {
+// Returns how many of the wanted new groups may be added to these.
+internal fn Rule.room_for(self, wanted: Size, grouping: Grouping) -> Size {
+  var room = wanted
+  if @least_size > 1 {
+    room = min(room, grouping.group_of.size / @least_size - grouping.count())
+  }
+
   match @groups {
-    :free => wanted
-    :limited(limit) => min(wanted, max(limit - count, 0))
+    :free => max(room, 0)
+    :limited(limit) => max(min(room, limit - grouping.count()), 0)
     :held(_) => 0
   }
 }

@@ -3,7 +3,7 @@
 import ./blocks { Blocks, total_length }
 import ./lengths { cells_length }
 import ./merging { merge_alike }
-import ./regrouping { is_regrouped, regroup_once, regrouping_helps }
+import ./regrouping { fill_up, is_regrouped, regroup_once, regrouping_helps }
 import ./rules { Rules }
 import ./splitting { Reach, Strip, split_by_counts, split_by_pattern }
 import ./tables { Axis }
@@ -67,15 +67,15 @@ fn try_split(edit blocks: Blocks, axis: Axis, group: Int, rules: Rules = Rules {
   claim identical(blocks.table, old blocks.table)
   claim if rules.allow(old blocks) { rules.allow(blocks) }
 
-  if rules.on(axis).room_for(1, blocks.grouping(axis).count()) == 0 { return }
+  if rules.on(axis).room_for(1, blocks.grouping(axis)) == 0 { return }
   strip = Strip.of(blocks, axis, group)
   if split_by_counts(blocks, strip) is some(split) and keep_split(edit blocks, split, rules) {
     return
   }
 
   // A pattern divides crossing groups too.
-  crossing_count = blocks.grouping(axis.other).count()
-  room = rules.on(axis.other).room_for(crossing_count, crossing_count)
+  crossing = blocks.grouping(axis.other)
+  room = rules.on(axis.other).room_for(crossing.count(), crossing)
   if room == 0 { return }
   for reach in Reach.all {
     invariant identical(blocks, old blocks)
@@ -87,11 +87,13 @@ fn try_split(edit blocks: Blocks, axis: Axis, group: Int, rules: Rules = Rules {
   }
 }
 
-// Changes to the split if it meets the least sizes and is shorter, and says whether it did.
+// Changes to the split if it's shorter, even once any half that's too small has been filled up.
+// Says whether it did.
 fn keep_split(edit blocks: Blocks, take split: Blocks, rules: Rules) -> Bool {
-  rules.rows.small_count(split.rows) == 0
-    and rules.columns.small_count(split.columns) == 0
-    and blocks.keep_if_shorter(split)
+  if split.length.total() >= blocks.length.total() { return false }
+  fill_up(edit split, :rows, rules.rows)
+  fill_up(edit split, :columns, rules.columns)
+  blocks.keep_if_shorter(split)
 }
 
 // Lists the groups of both axes that might be split, by the bits that a member's cells take.

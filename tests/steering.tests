@@ -312,3 +312,15 @@ test "a side with no lines can have any least size" {
   found = cluster_with(Table.new(0, 3, []), rows)
   expect found.rows().count() == 0 and found.columns().count() == 1
 }
+
+test "a split that still pays once its smaller half is filled up is kept" {
+  found = cluster_with(three_blocks(), at_least(9))
+  expect found.rows().sizes == [9, 9] and found.rows().group_of[..8] == List.filled(8, 0)
+  expect found.length().bits() < found.ungrouped_length.bits()
+}
+
+test "a shop's kinds are found even if each has just the least size" {
+  set_time_limit(120s)
+  found = cluster_with(shop(each(0..3)), at_least(500))
+  expect found.rows().sizes == List.filled(10, 500) and told_apart(found) >= 4750
+}
