@@ -143,7 +143,45 @@ fn random_trial(seed: Int) -> Trial {
   var rng = random.new(seed)
   grid = random_grid(seed, 1 + rng.below(24), 1 + rng.below(24), 1 + rng.below(4), rng.below(2))
   turned = List.filled_by(grid[0].size, column => grid.map(line => line[column]))
-  Trial { rows: random_steering(edit rng, grid), columns: random_steering(edit rng, turned), grid }
+  var trial = Trial {
+    rows: random_steering(edit rng, grid),
+    columns: random_steering(edit rng, turned),
+    grid,
+  }
+
+  // Each is tried both without least sizes and with them.
+  if each(false, true) {
+    trial.rows.least_size = random_least_size(edit rng, trial.rows, grid.size)
+    trial.columns.least_size = random_least_size(edit rng, trial.columns, turned.size)
+  }
+
+  trial
+}
+
+fn random_least_size(edit rng: random.Rng, steering: Steering, line_count: Int) -> Int? {
+  if rng.chance(0.2) { return none }
+  var least_size = 1 + rng.below(1 + rng.below(line_count))
+  while not can_reach(steering, least_size) { least_size -= 1 }
+  least_size
+}
+
+// Hands the lines with no label, one by one, to whichever held group is the smallest.
+fn can_reach(steering: Steering, least_size: Int) -> Bool {
+  :held(labels) = steering.labels else return true
+  distinct = Set.of(labels.filter_map(entry => entry)).keys()
+  var sizes = distinct.map(label => Int(labels.count(entry => entry == label)))
+  for _ in 0..labels.count(entry => entry is none) {
+    sizes.sort()
+    sizes[0] += 1
+  }
+
+  sizes.all(size => size >= least_size)
+}
+
+// No group has fewer members than the least size.
+fn are_large_enough(groups: [Int], least_size: Int?) -> Bool {
+  least = least_size else return true
+  groups.all(group => groups.count(other => other == group) >= least)
 }
 
 // Labels are random or follow the lines' first cells, and any share of them may be missing.
@@ -172,6 +210,7 @@ fn Trial.answer(self) -> Clustering {
 
 fn expect_obeyed(steering: Steering, grouping: Grouping, group_labels: List<Int>?) {
   if steering.limit is some(limit) { expect grouping.count() <= limit }
+  expect are_large_enough(grouping.group_of, steering.least_size)
   :held(labels) = steering.labels else {
     expect group_labels is none
     return
@@ -185,7 +224,7 @@ fn expect_obeyed(steering: Steering, grouping: Grouping, group_labels: List<Int>
   }
 }
 
-test "a steered answer keeps its held labels and its limits" (seed: Int) {
+test "a steered answer keeps its held labels, its limits and its least sizes" (seed: Int) {
   trial = random_trial(seed)
   found = trial.answer()
   expect_obeyed(trial.rows, found.rows(), found.row_labels)
@@ -197,8 +236,8 @@ test "a steered answer's counts, densities and surprises are the model's" (seed:
   expect_models_blocks(trial.grid, trial.answer())
 }
 
-// The groups that a side begins with, or none if they're over its limit or a held line has no
-// label.
+// The groups that a side begins with, or none if they're over its limit, one is under its least
+// size or a held line has no label.
 fn beginning(steering: Steering, line_count: Int) -> List<Int>? {
   groups = match steering.labels {
     none => List.filled(line_count, 0)
@@ -206,6 +245,7 @@ fn beginning(steering: Steering, line_count: Int) -> List<Int>? {
     some(:held(labels)) | some(:start(labels)) => labels.map(entry => entry else -1)
   }
 
+  if not are_large_enough(groups, steering.least_size) { return none }
   if steering.limit is some(limit) and Set.of(groups).size > limit { none } else { groups }
 }
 
@@ -236,7 +276,7 @@ test "with no steering, the groups are the usual ones" (seed: Int) {
 test "limits that the answer already meets don't change it" (seed: Int) {
   trial = random_trial(seed)
   (rows, columns) =
-    (Steering { labels: trial.rows.labels }, Steering { labels: trial.columns.labels })
+    (Steering { ..trial.rows, limit: none }, Steering { ..trial.columns, limit: none })
   free = Trial { grid: trial.grid, rows, columns }.answer()
   limited = Trial {
     grid: trial.grid,
@@ -244,7 +284,48 @@ test "limits that the answer already meets don't change it" (seed: Int) {
     columns: Steering { ..columns, limit: free.columns().count() },
   }
 
-  expect groups(limited.answer()) == groups(free)
+  // If the answer without least sizes meets them too, that's the one that's promised.
+  unsized = limited.without_least_sizes().answer()
+  has_least_sizes = rows.least_size is not none or columns.least_size is not none
+  expected = if has_least_sizes and trial.is_sized(unsized) { unsized } else { free }
+  expect groups(limited.answer()) == groups(expected)
+}
+
+fn Trial.without_least_sizes(self) -> Trial {
+  Trial {
+    grid: @grid,
+    rows: Steering { ..@rows, least_size: none },
+    columns: Steering { ..@columns, least_size: none },
+  }
+}
+
+fn Trial.is_sized(self, found: Clustering) -> Bool {
+  are_large_enough(found.rows().group_of, @rows.least_size)
+    and are_large_enough(found.columns().group_of, @columns.least_size)
+}
+
+test "least sizes that the answer already meets don't change it" (seed: Int) {
+  var trial = random_trial(seed)
+  free = trial.without_least_sizes().answer()
+  if trial.is_sized(free) { expect groups(trial.answer()) == groups(free) }
+  trial.rows.least_size = free.rows().sizes.min()
+  trial.columns.least_size = free.columns().sizes.min()
+  expect groups(trial.answer()) == groups(free)
+}
+
+test "a least size is refused just when no groups could meet it" (seed: Int) {
+  trial = random_trial(seed)
+  for least_size in 0..=trial.grid.size + 1 {
+    rows = Steering { ..trial.rows, least_size }
+    can_be_met = 1 <= least_size <= trial.grid.size and can_reach(rows, least_size)
+    found = cluster_with(table_of(trial.grid), rows, trial.columns) catch _ {
+      expect not can_be_met
+      continue
+    }
+
+    expect can_be_met
+    expect_obeyed(rows, found.rows(), found.row_labels)
+  }
 }
 
 // Gives each label another value, in the opposite order.
