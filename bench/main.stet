@@ -15,18 +15,21 @@ data Shape {
   // This many rows with no cells are added, and as many columns.
   empty_lines: Int = 0,
   steer: (Steer, Steer)? = none,
+  least_sizes: (Int, Int)? = none,
 }
 
 // How to steer one side. A line's label is its number modulo the count, so 20 labels are the kinds.
 type Steer = free | limit(Int) | start(count: Int) | held(count: Int, percent_labelled: Int)
 
-fn Steer.steering(self, line_count: Int) -> Steering {
-  match self {
+fn Steer.steering(self, line_count: Int, least_size: Int?) -> Steering {
+  steering = match self {
     :free => Steering {}
     :limit(limit) => Steering { limit }
     :start(count) => Steering { labels: Labels.start(labels(line_count, count, 100)) }
     :held(count, percent) => Steering { labels: Labels.held(labels(line_count, count, percent)) }
   }
+
+  Steering { ..steering, least_size }
 }
 
 fn labels(line_count: Int, count: Int, percent_labelled: Int) -> List<Int?> {
@@ -36,7 +39,7 @@ fn labels(line_count: Int, count: Int, percent_labelled: Int) -> List<Int?> {
 }
 
 // The table that's named "skewed", with its rows and its columns steered.
-fn steered(name: Str, rows: Steer, columns: Steer) -> Shape {
+fn steered(name: Str, rows: Steer, columns: Steer, least_sizes: (Int, Int)? = none) -> Shape {
   Shape {
     name,
     rows: 100_000,
@@ -45,6 +48,7 @@ fn steered(name: Str, rows: Steer, columns: Steer) -> Shape {
     cells_per_row: 20,
     skew: 3.0,
     steer: (rows, columns),
+    least_sizes,
   }
 }
 
@@ -87,6 +91,11 @@ const shapes: List<Shape> = [
   steered("hold 100000 x 1", :held(100_000, 100), :free),
   steered("hold 100 x 50000", :held(100, 100), :held(50_000, 100)),
   steered("start 199 x 50000", :start(199), :start(50_000)),
+  steered("least sizes", :free, :free, (200, 50)),
+  steered("large least sizes", :free, :free, (6000, 1000)),
+  steered("limits and least sizes", :limit(10), :limit(10), (8000, 4000)),
+  steered("place and fill", :held(20, 90), :held(20, 100), (5000, 1)),
+  steered("fill 10000 x 20", :held(10_000, 50), :held(20, 100), (10, 1)),
 ]
 
 fn random_cells(shape: Shape) -> List<Cell> {
@@ -114,7 +123,11 @@ fn main() {
     start = Clock.monotonic()
     table = Table.new(rows, columns, cells)
     found = if shape.steer is some((row_steer, column_steer)) {
-      cluster_with(table, row_steer.steering(rows), column_steer.steering(columns))
+      cluster_with(
+        table,
+        row_steer.steering(rows, shape.least_sizes.map(sizes => sizes.0)),
+        column_steer.steering(columns, shape.least_sizes.map(sizes => sizes.1)),
+      )
     } else {
       cluster(table)
     }

@@ -55,6 +55,25 @@ fn limits_keep_each_kind_together(table: Table) {
   }
 }
 
+// Each kind has 2,500 columns, which is too few for a group.
+fn least_sizes_are_met(table: Table) {
+  // Kind 0's labelled rows are in two groups, which both need rows with no label.
+  labels = List.filled_by(100_000, row => if row >= 90_000 {
+    none
+  } else if row % 40 == 0 {
+    some(20)
+  } else {
+    some(row % 20)
+  })
+
+  rows = Steering { labels: :held(labels), least_size: 4700 }
+  found = cluster_with(table, rows, Steering { least_size: 4000 })
+  check(found.rows().count() == 21, "the rows are held")
+  check(found.rows().sizes.all(size => size >= 4700), "no row group is too small")
+  check(found.columns().sizes.all(size => size >= 4000), "no column group is too small")
+  check(found.columns().count() >= 9, "hardly more than two kinds share a group")
+}
+
 fn ten_million_blocks_are_measured(table: Table) {
   // The columns with no label don't count as a group.
   found = cluster_with(table, held(100_000, 100_000, 10_000), held(50_000, 49_999, 1000))
@@ -74,5 +93,6 @@ fn main() {
   table = twenty_kinds()
   new_lines_join_their_kinds(table)
   limits_keep_each_kind_together(table)
+  least_sizes_are_met(table)
   ten_million_blocks_are_measured(table)
 }
