@@ -40,9 +40,11 @@ spec fn is_in_order(after: Grouping, before: Grouping, order: [Int]) -> Bool {
     and every line, number in after.group_of { order.get(number) == before.group_of[line] }
 }
 
-// Two lines are together in one grouping just if they're together in the other.
+// Two lines are together in one grouping just if they're together in the other, and so the groups
+// have the same sizes.
 internal spec fn have_same_groups(a: Grouping, b: Grouping) -> Bool {
   a.sizes.size == b.sizes.size
+    and every size in a.sizes { b.sizes.has(size) }
     and a.group_of.size == b.group_of.size
     and every i in 0..a.group_of.size {
       every j in 0..a.group_of.size {

@@ -81,7 +81,7 @@ pub fn cluster_with(
       and rows.first_count(height) * columns.first_count(width) <= 10_000_000)
   claim if succeeds { identical(result.table(), old table) }
 
-  // Held labels and limits are kept.
+  // Held labels, limits and least sizes are kept.
   claim if succeeds {
     rows.is_met_by(result.rows()) and columns.is_met_by(result.columns())
   }

@@ -23,6 +23,10 @@ internal fn Grouping.of(labels: [Int], label_count: Size) -> Grouping {
     result.group_of == labels and result.sizes.size == label_count
   }
 
+  claim every size in result.sizes {
+    any label in 0..label_count { size == labels.count(each => each == label) }
+  }
+
   tallies = tally(labels, label_count)
   var sizes = List<Int>(), group_of_label = List<Int>()
   spec var label_of_group = List<Int>()

@@ -13,6 +13,7 @@ internal type Labelling {
 internal fn Labelling.of(labels: [Int?]) -> Labelling {
   claim result.label_count == count_labels(labels) and is_labelling_of(result, labels)
   claim result.grouping.sizes.size == count_labels(labels) + Int(labels.has(none))
+  claim result.grouping.sizes[..result.label_count] == label_sizes(labels)
 
   distinct = Set.of(labels.filter_map(entry => entry))
   numbers = labels.map(entry => {
@@ -29,6 +30,19 @@ internal fn Labelling.of(labels: [Int?]) -> Labelling {
 // How many different labels there are.
 internal spec fn count_labels(labels: [Int?]) -> Int {
   Set.of(labels.filter_map(entry => entry)).size
+}
+
+// How many lines have each label.
+spec fn label_sizes(labels: [Int?]) -> [Int] {
+  Set.of(labels.filter_map(entry => entry))
+    .keys()
+    .map(label => labels.count(entry => entry == label))
+}
+
+// How many lines it takes to give every label a group of the least size, if labelled lines stay
+// put.
+internal spec fn count_needed(labels: [Int?], least_size: Int) -> Int {
+  label_sizes(labels).sum(size => max(size, least_size))
 }
 
 internal spec fn is_labelling_of(labelling: Labelling, labels: [Int?]) -> Bool {

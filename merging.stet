@@ -21,6 +21,7 @@ internal fn merge_alike(edit blocks: Blocks, axis: Axis, window: Size = max_side
   claim identical(blocks.table, old blocks.table)
   claim identical(blocks.grouping(axis.other), (old blocks).grouping(axis.other))
   claim blocks.grouping(axis).count() <= (old blocks).grouping(axis).count()
+  claim only_grows(blocks.grouping(axis), (old blocks).grouping(axis))
 
   merges = worthwhile_merges(blocks, axis, window)
   if merges.is_empty() { return false }
@@ -42,10 +43,12 @@ internal fn merge_cheapest(
   claim identical(blocks.grouping(axis.other), (old blocks).grouping(axis.other))
   claim identical(blocks.table, old blocks.table)
 
-  var merges = list_merges(blocks, axis, max_side, only_worthwhile: false)
   sizes = blocks.grouping(axis).sizes
+  var merges = list_merges(blocks, axis, sizes.size, only_worthwhile: false)
   if sizes.any(size => size < least_size) {
+    prove every group in 0..sizes.size { pairs_with_0(merges, max(group, 1)) }
     merges.retain(merge => min(sizes[merge.first], sizes[merge.second]) < least_size)
+    prove merges.size > 0
   }
 
   if favors_pattern {
@@ -64,8 +67,15 @@ internal fn merge_cheapest(
   blocks = blocks.with_grouping(axis, merged(blocks.grouping(axis), merges, most))
 }
 
+// No group is smaller than the smallest was before.
+internal spec fn only_grows(after: Grouping, before: Grouping) -> Bool {
+  every size in after.sizes {
+    any earlier in before.sizes { earlier <= size }
+  }
+}
+
 fn merged(grouping: Grouping, merges: [Merge], most: Size? = none) -> Grouping {
-  claim result.count() <= grouping.count()
+  claim result.count() <= grouping.count() and only_grows(result, grouping)
   claim if most != 0 and merges.first() is some(best) and best.first != best.second {
     result.count() < grouping.count()
   }
@@ -92,7 +102,12 @@ fn merged(grouping: Grouping, merges: [Merge], most: Size? = none) -> Grouping {
     made += 1
   }
 
-  Grouping.of(grouping.group_of.map(group => label_of[group]), grouping.count())
+  labels = grouping.group_of.map(group => label_of[group])
+  prove every group, label in label_of {
+    grouping.sizes[group] <= labels.count(each => each == label)
+  }
+
+  Grouping.of(labels, grouping.count())
 }
 
 // Lists the merges that would each shorten the description, with the largest saving first.
@@ -104,6 +119,10 @@ fn list_merges(blocks: Blocks, axis: Axis, window: Size, only_worthwhile: Bool) 
   claim every merge in result { merge.first < merge.second }
   claim if not only_worthwhile and window > 0 and blocks.grouping(axis).count() > 1 {
     result.size > 0
+  }
+
+  claim if not only_worthwhile {
+    every group in 1..min(blocks.grouping(axis).count(), 1 + window) { pairs_with_0(result, group) }
   }
 
   grouping = blocks.grouping(axis)
@@ -122,8 +141,16 @@ fn list_merges(blocks: Blocks, axis: Axis, window: Size, only_worthwhile: Bool) 
   var merges = List<Merge>()
   for first in 0..count {
     invariant only_worthwhile or window == 0 or first == 0 or merges.size > 0
+    invariant only_worthwhile
+      or first == 0
+      or every group in 1..min(count, 1 + window) { pairs_with_0(merges, group) }
 
     for second in first + 1..min(count, first + 1 + window) {
+      invariant only_worthwhile
+        or every group in 1..(if first == 0 { second } else { min(count, 1 + window) }) {
+          pairs_with_0(merges, group)
+        }
+
       size = grouping.sizes[first] + grouping.sizes[second]
 
       // A merge gains by having one group less to describe, and loses by mixing their cells.
@@ -140,6 +167,10 @@ fn list_merges(blocks: Blocks, axis: Axis, window: Size, only_worthwhile: Bool) 
   }
 
   merges.sorted_by(merge => -merge.saving)
+}
+
+spec fn pairs_with_0(merges: [Merge], group: Int) -> Bool {
+  any merge in merges { merge.first == 0 and merge.second == group }
 }
 
 // A group's size, and the square roots of how many filled and empty cells a member has, on average,

@@ -67,6 +67,16 @@ fn regrouped(blocks: Blocks, axis: Axis, rule: Rule) -> Blocks? {
 // Undoes the moves that save least, out of each group that they'd leave too small. That can leave
 // another too small in its turn. A group that everyone leaves is just dropped.
 fn hold_back(edit labels: List<Int>, blocks: Blocks, axis: Axis, least_size: Int) {
+  require every label in labels { 0 <= label < blocks.grouping(axis).count() }
+  claim every group in 0..blocks.grouping(axis).count() {
+    not labels.has(group) or labels.count(each => each == group) >= least_size
+  }
+
+  // A line only ever goes back to where it was.
+  claim labels.size == (old labels).size and every line, label in labels {
+    label == (old labels)[line] or label == blocks.grouping(axis).group_of.get(line)
+  }
+
   before = blocks.grouping(axis)
   prices = Prices.of(blocks, axis)
   var leavers = List.filled(before.count(), List<Move>())
@@ -81,6 +91,11 @@ fn hold_back(edit labels: List<Int>, blocks: Blocks, axis: Axis, least_size: Int
   for edit moves in leavers { moves.sort_by(move => -move.cost) }
   var sizes = tally(labels, before.count())
   while sizes.find_where(size => 0 < size < least_size) is some(group) {
+    invariant are_sizes_of(sizes, labels)
+    invariant every from, moves in leavers {
+      every move in moves { before.group_of.get(move.line) == from }
+    }
+
     decreases leavers.sum(moves => moves.size)
 
     back = leavers[group].pop() else panic("it was large enough with all of its members")
@@ -91,11 +106,21 @@ fn hold_back(edit labels: List<Int>, blocks: Blocks, axis: Axis, least_size: Int
 // Brings each group that's too small up to the least size, with the lines that cost least to move
 // there from groups that can spare them. There have to be enough that may move.
 internal fn fill_up(edit blocks: Blocks, axis: Axis, rule: Rule) {
+  claim every size in blocks.grouping(axis).sizes { size >= rule.least_size }
+  claim if rule.groups.allow((old blocks).grouping(axis)) { rule.allows(blocks.grouping(axis)) }
+  claim if rule.allows((old blocks).grouping(axis)) { identical(blocks, old blocks) }
+  claim identical(blocks.grouping(axis.other), (old blocks).grouping(axis.other))
+  claim identical(blocks.table, old blocks.table)
+
   before = blocks.grouping(axis)
   if rule.small_count(before) == 0 { return }
   prices = Prices.of(blocks, axis)
   var labels = copy before.group_of, sizes = copy before.sizes
   for group in 0..before.count() {
+    invariant are_sizes_of(sizes, labels)
+    invariant every size in sizes[..group] { size >= rule.least_size }
+    invariant every line, first in before.group_of { rule.lets_move(line) or labels[line] == first }
+
     if sizes[group] >= rule.least_size { continue }
     var moves = List<Move>()
     for line, from in labels {
@@ -105,6 +130,13 @@ internal fn fill_up(edit blocks: Blocks, axis: Axis, rule: Rule) {
 
     var cheapest = Heap.of(moves, is_cheaper)
     while sizes[group] < rule.least_size {
+      invariant are_sizes_of(sizes, labels)
+      invariant every size in sizes[..group] { size >= rule.least_size }
+      invariant every line, first in before.group_of {
+        rule.lets_move(line) or labels[line] == first
+      }
+
+      invariant every move in cheapest.items() { rule.lets_move(move.line) }
       decreases cheapest.size
 
       line = (cheapest.pop(is_cheaper) else panic("there are enough lines")).line
@@ -113,6 +145,10 @@ internal fn fill_up(edit blocks: Blocks, axis: Axis, rule: Rule) {
   }
 
   blocks = blocks.with_grouping(axis, Grouping.of(labels, sizes.size))
+}
+
+spec fn are_sizes_of(sizes: [Int], labels: [Int]) -> Bool {
+  every group, size in sizes { size == labels.count(each => each == group) }
 }
 
 fn move_to(edit labels: [Int], edit sizes: [Int], line: Int, group: Int) {

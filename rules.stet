@@ -3,7 +3,7 @@
 import ./blocks { Blocks }
 import ./groupings { Grouping }
 import ./labellings { Labelling, keeps_places }
-import ./tables { Axis }
+import ./tables { Axis, Table }
 
 // The most groups that a side can have.
 internal type Limit = Int where it >= 1
@@ -29,6 +29,15 @@ internal spec fn Groups.allow(self, grouping: Grouping) -> Bool {
     :held(labelling) =>
       grouping.sizes.size == labelling.label_count and keeps_places(grouping.group_of, labelling)
   }
+}
+
+// All of these lines together would be large enough for a group, if there are any.
+internal spec fn Rule.fits(self, line_count: Int) -> Bool {
+  line_count == 0 or @least_size <= line_count
+}
+
+internal spec fn Rules.fit(self, table: Table) -> Bool {
+  @rows.fits(table.row_count) and @columns.fits(table.column_count)
 }
 
 internal spec fn Rules.allow(self, blocks: Blocks) -> Bool {

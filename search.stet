@@ -90,6 +90,19 @@ fn try_split(edit blocks: Blocks, axis: Axis, group: Int, rules: Rules = Rules {
 // Changes to the split if it's shorter, even once any half that's too small has been filled up.
 // Says whether it did.
 fn keep_split(edit blocks: Blocks, take split: Blocks, rules: Rules) -> Bool {
+  claim if result {
+    total_length(blocks) < total_length(old blocks)
+  } else {
+    identical(blocks, old blocks)
+  }
+
+  claim if result { identical(blocks.table, (old split).table) }
+  claim if result
+      and rules.rows.groups.allow((old split).rows)
+      and rules.columns.groups.allow((old split).columns) {
+    rules.allow(blocks)
+  }
+
   if split.length.total() >= blocks.length.total() { return false }
   fill_up(edit split, :rows, rules.rows)
   fill_up(edit split, :columns, rules.columns)

@@ -14,7 +14,8 @@ const pairs_per_round = 250_000
 
 // Returns the shortest description that's found within the rules.
 internal fn steer(first: Blocks, rules: Rules) -> Blocks {
-  proved require can_begin(first, rules.without_limits())
+  proved require can_begin(first, rules.without_limits().without_least_sizes()),
+    rules.fit(first.table)
   claim rules.allow(result) and identical(result.table, first.table)
   claim beats_one_block(result, rules)
   claim if rules.allow(first) and is_all_labelled(rules) {
@@ -31,6 +32,18 @@ internal fn steer(first: Blocks, rules: Rules) -> Blocks {
 
 // Turns the answer under looser rules into one that meets these. If it does already, it's kept.
 fn bring_within(take found: Blocks, first: Blocks, rules: Rules) -> Blocks {
+  proved require can_begin(first, rules.without_limits().without_least_sizes()),
+    rules.fit(first.table)
+  proved require keeps_held(found, rules), identical(found.table, first.table)
+  proved require beats_one_block(found, rules)
+  claim rules.allow(result) and identical(result.table, first.table)
+  claim beats_one_block(result, rules)
+  claim if rules.allow(first)
+      and is_all_labelled(rules)
+      and total_length(old found) <= total_length(first) {
+    total_length(result) <= total_length(first)
+  }
+
   if is_within(found, rules) { return found }
 
   // A search that stays within the rules is stuck with its first splits, so it's usually better to
@@ -44,9 +57,18 @@ fn bring_within(take found: Blocks, first: Blocks, rules: Rules) -> Blocks {
     if_allowed(first.rows, rules.rows),
     if_allowed(first.columns, rules.columns),
   )
+  prove if rules.allow(first) {
+    rules.allow(within) and total_length(within) == total_length(first)
+  }
+
   var best = search_from(within, rules)
   _ = best.keep_if_shorter(found)
   best
+}
+
+// Each held side has just its labelled groups.
+spec fn keeps_held(blocks: Blocks, rules: Rules) -> Bool {
+  rules.without_limits().without_least_sizes().allow(blocks)
 }
 
 // The rules are met, except that a held side's lines with no label may have yet to be placed.
@@ -85,6 +107,8 @@ fn is_side_within(grouping: Grouping, rule: Rule) -> Bool {
 }
 
 fn if_allowed(grouping: Grouping, rule: Rule) -> Grouping {
+  claim if rule.allows(grouping) { identical(result, grouping) }
+
   if rule.excess(grouping) == 0 { grouping } else { Grouping.whole(grouping.group_of.size) }
 }
 
@@ -96,13 +120,18 @@ fn fill_held(edit blocks: Blocks, rules: Rules) {
 
 // Merges groups until both sides are within their limits, and none is too small.
 fn merge_down(edit blocks: Blocks, rules: Rules) {
-  proved require rules.without_limits().allow(blocks)
+  proved require keeps_held(blocks, rules), rules.fit(blocks.table)
+  proved require rules.rows.groups is not :held(_) or rules.rows.allows(blocks.rows)
+  proved require rules.columns.groups is not :held(_) or rules.columns.allows(blocks.columns)
   claim rules.allow(blocks) and identical(blocks.table, old blocks.table)
 
   // Short of groups on both sides, the cheapest merges would join the rare products of different
   // kinds, and then those kinds' customers could no longer be told apart.
   favors_pattern = rules.rows.excess(blocks.rows) > 0 and rules.columns.excess(blocks.columns) > 0
   while not is_within(blocks, rules) {
+    invariant identical(blocks.table, old blocks.table)
+    invariant rules.rows.groups is not :held(_) or identical(blocks.rows, old blocks.rows)
+    invariant rules.columns.groups is not :held(_) or identical(blocks.columns, old blocks.columns)
     decreases blocks.rows.count() + blocks.columns.count()
 
     rows = rules.rows.excess(blocks.rows)
@@ -110,14 +139,23 @@ fn merge_down(edit blocks: Blocks, rules: Rules) {
     axis: Axis = if rows >= columns { :rows } else { :columns }
 
     // Each round prices every pair, so it makes many merges at first, and the last few one by one.
+    proof can_merge(blocks.grouping(axis), rules.on(axis))
     most = max(rows, columns).ceil_div(4)
     merge_cheapest(edit blocks, axis, most, favors_pattern, rules.on(axis).least_size)
   }
 }
 
+// A single group is within any limit, and has all of the lines.
+proof fn can_merge(grouping: Grouping, rule: Rule) {
+  require rule.fits(grouping.group_of.size)
+  claim if rule.excess(grouping) > 0 { grouping.sizes.size > 1 }
+
+  prove if grouping.sizes.size == 1 { grouping.sizes[0] == grouping.group_of.size }
+}
+
 // Searches from the first groups, in which a held side's lines with no label are still apart.
 fn search_from(take first: Blocks, rules: Rules) -> Blocks {
-  proved require can_begin(first, rules)
+  proved require can_begin(first, rules), rules.fit(first.table)
   claim rules.allow(result) and identical(result.table, (old first).table)
   claim beats_one_block(result, rules)
   claim if rules.allow(old first) and is_all_labelled(rules) {
@@ -138,7 +176,7 @@ fn search_from(take first: Blocks, rules: Rules) -> Blocks {
 // group, lines differ only in how full they are. That's too little to place them by, and settling
 // would merge most of a start's groups at once.
 fn fit_other_side(edit blocks: Blocks, axis: Axis, rules: Rules) {
-  proved require can_begin(blocks, rules)
+  proved require can_begin(blocks, rules), rules.fit(blocks.table)
   claim can_begin(blocks, rules) and identical(blocks.table, old blocks.table)
   claim if rules.allow(old blocks) and is_all_labelled(rules) {
     rules.allow(blocks) and total_length(blocks) <= total_length(old blocks)
@@ -182,7 +220,7 @@ fn merge_nearby(edit blocks: Blocks, axis: Axis, rule: Rule) -> Bool {
 // Unlike the search's own groups, these may need settling even if no split helps. They may also
 // lead to a dead end that's longer than having no groups but the held ones.
 fn improve(edit blocks: Blocks, rules: Rules) {
-  proved require rules.allow(blocks)
+  proved require rules.allow(blocks), rules.fit(blocks.table)
   claim rules.allow(blocks) and identical(blocks.table, old blocks.table)
   claim total_length(blocks) <= total_length(old blocks) and beats_one_block(blocks, rules)
 

@@ -3,7 +3,7 @@
 import ./arranging { have_same_groups }
 import ./groupings { Grouping }
 import ./labellings {
-  Labelling, are_labels_of, count_labels, follows, is_labelling_of, label_of_each,
+  Labelling, are_labels_of, count_labels, count_needed, follows, is_labelling_of, label_of_each,
 }
 import ./rules { LeastSize, Limit, Rule }
 import ./tables { Axis, Side }
@@ -65,6 +65,7 @@ SteeringError is Shown {
 // There's nothing wrong with this side's steering, taken by itself.
 internal spec fn Steering.is_valid(self, line_count: Int) -> Bool {
   if @limit is some(limit) and limit < 1 { return false }
+  if @least_size is some(least) and (least < 1 or 0 < line_count < least) { return false }
   match @labels {
     none => true
     some(:start(entries)) => entries.size == line_count
@@ -72,6 +73,7 @@ internal spec fn Steering.is_valid(self, line_count: Int) -> Bool {
       entries.size == line_count
         and (line_count == 0 or count_labels(entries) > 0)
         and (@limit is not some(limit) or count_labels(entries) <= limit)
+        and (@least_size is not some(least) or count_needed(entries, least) <= line_count)
     }
   }
 }
@@ -93,15 +95,23 @@ internal spec fn Steering.first_groups(self, line_count: Side) -> Grouping {
   }
 }
 
-// The beginning groups are within any limit, and if they're held, every line has a label.
-internal spec fn Steering.can_end_as_it_begins(self, line_count: Int) -> Bool {
+// The beginning groups meet any limit and least size, and if they're held, every line has a label.
+internal spec fn Steering.can_end_as_it_begins(self, line_count: Side) -> Bool {
   (@limit is not some(limit) or @first_count(line_count) <= limit)
     and (@labels is not :held(entries) or not entries.has(none))
+    and @has_large_groups(@first_groups(line_count))
 }
 
-// The groups are within any limit. If they're held, they follow the labels, with one for each.
+// No group has fewer members than the least size.
+spec fn Steering.has_large_groups(self, grouping: Grouping) -> Bool {
+  @least_size is not some(least) or every size in grouping.sizes { size >= least }
+}
+
+// The groups meet any limit and least size. If they're held, they follow the labels, with one for
+// each.
 internal spec fn Steering.is_met_by(self, grouping: Grouping) -> Bool {
   if @limit is some(limit) and grouping.sizes.size > limit { return false }
+  if not @has_large_groups(grouping) { return false }
   :held(entries) = @labels else return true
   follows(grouping, entries) and grouping.sizes.size == count_labels(entries)
 }
@@ -126,6 +136,7 @@ internal fn Plan.of(steering: Steering, side: Axis, line_count: Side) -> Plan fa
     is_plan_for(result, steering) and identical(result.first, steering.first_groups(line_count))
   }
 
+  claim if succeeds { result.rule.fits(line_count) }
   claim if succeeds and steering.can_end_as_it_begins(line_count) {
     result.rule.allows(result.first)
   }
@@ -150,14 +161,19 @@ internal fn Plan.of(steering: Steering, side: Axis, line_count: Side) -> Plan fa
     fail :over_limit(side, labelling.label_count, limit)
   }
 
-  missing = labelling.lines_needed(rule.least_size) - line_count
-  if missing > 0 { fail :held_too_small(side, missing, rule.least_size) }
+  if steering.least_size is some(least_size) {
+    missing = labelling.lines_needed(least_size) - line_count
+    prove missing == count_needed(entries, least_size) - line_count
+    if missing > 0 { fail :held_too_small(side, missing, least_size) }
+  }
+
   rule.groups = :held(labelling)
   Plan { first: labelling.grouping, rule }
 }
 
 // The plan's rule is the one that was asked for.
 internal spec fn is_plan_for(plan: Plan, steering: Steering) -> Bool {
+  if plan.rule.least_size != (steering.least_size else 1) { return false }
   match plan.rule.groups {
     :free => steering.labels is not :held(_) and steering.limit is none
     :limited(limit) => steering.labels is not :held(_) and steering.limit == limit
