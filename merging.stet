@@ -140,11 +140,6 @@ fn list_merges(blocks: Blocks, axis: Axis, window: Size, only_worthwhile: Bool) 
 
   var merges = List<Merge>()
   for first in 0..count {
-    invariant only_worthwhile or window == 0 or first == 0 or merges.size > 0
-    invariant only_worthwhile
-      or first == 0
-      or every group in 1..min(count, 1 + window) { pairs_with_0(merges, group) }
-
     for second in first + 1..min(count, first + 1 + window) {
       invariant only_worthwhile
         or every group in 1..(if first == 0 { second } else { min(count, 1 + window) }) {

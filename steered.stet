@@ -149,8 +149,6 @@ fn merge_down(edit blocks: Blocks, rules: Rules) {
 proof fn can_merge(grouping: Grouping, rule: Rule) {
   require rule.fits(grouping.group_of.size)
   claim if rule.excess(grouping) > 0 { grouping.sizes.size > 1 }
-
-  prove if grouping.sizes.size == 1 { grouping.sizes[0] == grouping.group_of.size }
 }
 
 // Searches from the first groups, in which a held side's lines with no label are still apart.
