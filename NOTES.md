@@ -5,6 +5,11 @@
   its members elsewhere would break rule 7, and returning it would break rule 9. So it's filled up
   with lines that have no label, even ones that fit another group better. If there are too few of
   those, the steering is refused.
+- **May a group that would be too small take in other lines?** The ticket sends its members to other
+  groups, and also asks for the shortest answer. Small groups are merged away, but the search may
+  then split one off again with enough other lines to reach the least size, if that's shorter. So
+  kinds of 8, 6 and 4 lines with a least size of 9 give two groups of 9, and not one. Without
+  this, planted tables came out 3% to 10% longer on average.
 - **With both limits and least sizes, which "same answer" wins?** The answer without least sizes may
   meet them, while a different answer without limits meets those. Each was promised. The one without
   least sizes is returned, since that promise is the newer.
@@ -44,4 +49,7 @@ They hold for a steered answer too.
   blocks. A start's do count toward the blocks.
 - If steering has several faults, the rows' is reported before the columns', and too many blocks
   last.
-- Under limits on both sides, keeping the kinds apart is worth a slightly longer description.
+- Under limits on both sides, keeping the kinds apart is worth a slightly longer description. The
+  same goes when least sizes make both sides shrink.
+- Groups that are too small are filled up one at a time, and each takes the earliest of any lines
+  that cost the same to move.
