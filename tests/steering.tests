@@ -1,6 +1,6 @@
 // Steers small tables through the package's public calls.
 
-import cocluster { Cell, Clustering, Steering, SteeringError, Table, cluster, cluster_with }
+import cocluster { Axis, Cell, Clustering, Steering, SteeringError, Table, cluster, cluster_with }
 import random
 
 fn table_of(height: Int, width: Int, is_filled: fn(Int, Int) -> Bool) -> Table {
@@ -195,6 +195,66 @@ test "a shop's new customers join their own kind, whether most have labels or fe
   labels = found.row_labels else panic("the rows are held")
   placed = List.filled_by(5000, row => labels[found.rows().group_of[row]] == row % 10)
   expect 100 * placed[labelled..].count(is_right => is_right) >= 98 * (5000 - labelled)
+}
+
+// The label that each line of a held side ends up with.
+fn labels_given(found: Clustering, side: Axis) -> List<Int> {
+  (grouping, labels) = if side is :rows {
+    (found.rows(), found.row_labels)
+  } else {
+    (found.columns(), found.column_labels)
+  }
+
+  label_of = labels else panic("the side is held")
+  grouping.group_of.map(group => label_of[group])
+}
+
+test "copies of a group's only labelled line get its label" {
+  table = table_of(40, 40, (r, c) => r / 10 == c / 10)
+  uneven =
+    held(List.filled_by(40, line => if line <= 20 or line == 30 { some(line / 10) } else { none }))
+  side = each(Axis.all)
+  found = if side is :rows {
+    cluster_with(table, uneven)
+  } else {
+    cluster_with(table, columns: uneven)
+  }
+
+  expect labels_given(found, side) == List.filled_by(40, line => line / 10)
+  expect found.rows().count() == 4 and found.columns().count() == 4 and bits(found) == "307.11"
+}
+
+test "a coarse start on the other side doesn't hide which label a new line should get" {
+  table = table_of(300, 30, (r, c) => r / 100 == c / 10)
+  rows = held(List.filled_by(300, row => if row % 100 == 0 { some(row / 100) } else { none }))
+  found = cluster_with(table, rows, start(List.filled_by(30, column => some(column / 20))))
+  expect labels_given(found, :rows) == List.filled_by(300, row => row / 100)
+  expect found.rows().count() == 3 and found.columns().count() == 3 and bits(found) == "646.18"
+}
+
+test "a shop's new customers join their own kind, with uneven labels or a start of departments" {
+  set_time_limit(120s)
+  has_departments = each(false, true)
+  labels = List.filled_by(5000, row => {
+    is_labelled = if has_departments { row < 500 } else { row < 100 or row % 10 >= 2 }
+    if is_labelled { some(row % 10) } else { none }
+  })
+
+  departments = start(List.filled_by(1000, column => some(column % 10 / 2)))
+  columns = if has_departments { departments } else { Steering {} }
+  given = labels_given(cluster_with(shop(each(0..5)), held(labels), columns), :rows)
+  placed = List.filled_by(5000, row => labels[row] is none and given[row] == row % 10)
+  expect 100 * placed.count(is_right => is_right) >= 95 * labels.count(label => label is none)
+}
+
+test "a new line goes by the groups' present densities, even where another choice is shorter" {
+  // Ten rows fill the first 10 columns, one fills the next 30, and the new row fills the last 30.
+  kinds = List.filled(10, 0) + List.filled(30, 1) + List.filled(30, 2)
+  table = table_of(12, 70, (r, c) => kinds[c] == max(r - 9, 0))
+  (labelled, columns) = (List.filled(10, some(0)) + [some(1)], held(kinds.map(kind => some(kind))))
+  found = cluster_with(table, held(labelled + [none]), columns)
+  expect labels_given(found, :rows)[11] == 0 and bits(found) == "358.68"
+  expect bits(cluster_with(table, held(labelled + [some(1)]), columns)) == "290.61"
 }
 
 test "a limit below 1 is refused" {
