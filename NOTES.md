@@ -1,6 +1,11 @@
 # Notes
 
 ## Open questions about the spec
+- **How small can a kind be, and still count as plain?** New lines of plain kinds have to get their
+  own label, but they also choose by the groups' densities, and those only differ once the other
+  side is divided. So a kind is taken to be plain if dividing the other side for it shortens the
+  description. Two kinds of three rows by five columns, among twenty, may not, and then their new
+  lines can all get one of the two labels.
 - **What should a least size do to a held group that's smaller?** The ticket doesn't say. Sending
   its members elsewhere would break rule 7, and returning it would break rule 9. So it's filled up
   with lines that have no label, even ones that fit another group better. If there are too few of
@@ -43,6 +48,8 @@ They hold for a steered answer too.
 - Regrouping goes on while it saves anything, however little.
 - On a held side, the lines with no label are first placed by the labelled lines alone, and then
   regrouped along with them. So one new line's group can depend on the other new lines.
+- A second placing is tried only if a held group has missed over a quarter as many lines as it has,
+  and the other side isn't held with every line labelled.
 - If a new line fits several held groups equally well, it joins the one whose label comes first in
   the list.
 - A held side's lines with no label don't count as a group, against its limit or the 10 million

@@ -62,6 +62,11 @@ internal fn Rule.lets_move(self, line: Int) -> Bool {
   @groups is not :held(labelling) or not labelling.is_labelled(line)
 }
 
+// The side is held, and every line has a label.
+internal fn Rule.is_held_in_full(self) -> Bool {
+  @groups is :held(labelling) and labelling.label_count == labelling.grouping.count()
+}
+
 // Returns how many of the wanted new groups may be added to these.
 internal fn Rule.room_for(self, wanted: Size, grouping: Grouping) -> Size {
   var room = wanted

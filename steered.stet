@@ -5,6 +5,7 @@ import ./groupings { Grouping }
 import ./labellings { Labelling, keeps_places }
 import ./merging { merge_alike, merge_cheapest }
 import ./regrouping { fill_up, place_unlabelled }
+import ./resembling { by_resemblance, starves_a_group }
 import ./rules { Rule, Rules }
 import ./search { settle, shorten }
 import ./tables { Axis }
@@ -167,7 +168,47 @@ fn search_from(take first: Blocks, rules: Rules) -> Blocks {
   fill_held(edit blocks, rules)
   thin_out(edit blocks, rules)
   improve(edit blocks, rules)
+  place_again(edit blocks, rules)
   blocks
+}
+
+// Held groups with few labelled lines may not pay to divide the other side. Their new lines then
+// look alike and all join one of them, after which dividing it still doesn't pay. So if a group has
+// missed many lines that resemble it, this fits the other side to those guesses, and keeps the
+// outcome if it's shorter.
+fn place_again(edit blocks: Blocks, rules: Rules) {
+  proved require rules.allow(blocks)
+  claim rules.allow(blocks) and identical(blocks.table, old blocks.table)
+  claim total_length(blocks) <= total_length(old blocks)
+
+  // A side that's held in full can't be fitted, and leaves just its densities to choose by.
+  if rules.rows.is_held_in_full() or rules.columns.is_held_in_full() { return }
+  (rows, columns) = (guess(blocks, :rows, rules.rows), guess(blocks, :columns, rules.columns))
+  if not starves_a_group(blocks.rows, rows) and not starves_a_group(blocks.columns, columns) {
+    return
+  }
+
+  still = Rules {
+    rows: still_if_held(rows, rules.rows),
+    columns: still_if_held(columns, rules.columns),
+  }
+
+  var again = Blocks.of(blocks.table, rows, columns)
+  shorten(edit again, still)
+  fill_held(edit again, rules)
+  settle(edit again, rules)
+  if blocks.keep_if_shorter(again) { shorten(edit blocks, rules) }
+}
+
+fn guess(blocks: Blocks, axis: Axis, rule: Rule) -> Grouping {
+  proved require rule.allows(blocks.grouping(axis))
+
+  :held(labelling) = rule.groups else return blocks.grouping(axis)
+  by_resemblance(blocks, axis, labelling)
+}
+
+fn still_if_held(grouping: Grouping, rule: Rule) -> Rule {
+  if rule.groups is :held(_) { Rule { groups: :held(Labelling.of_groups(grouping)) } } else { rule }
 }
 
 // If only this side is divided, searches the other with this one held still. Against a single
