@@ -1,4 +1,17 @@
 import ./samples { cut, plant, same_groups }
+import ./tables { Cell, Table }
+
+// Each row is a group, and fills the `width` columns of its kind, which are a group too.
+fn each_row_apart(kinds: [Int], kind_count: Int, width: Int) -> Blocks {
+  var cells = List<Cell>()
+  for row, kind in kinds {
+    for at in 0..width { cells.push(Cell { row, column: at * kind_count + kind }) }
+  }
+
+  table = Table.new(kinds.size, kind_count * width, cells) catch e { panic("{e}") }
+  columns = List.filled_by(table.column_count, column => column % kind_count)
+  cut(table, List.filled_by(kinds.size, row => Int(row)), columns)
+}
 
 test "a start on one side is used to divide the other, before it's judged" {
   sizes = List.filled(6, 10)
@@ -8,4 +21,12 @@ test "a start on one side is used to divide the other, before it's judged" {
   // Groups that had been merged and found again would have other numbers.
   expect found.rows.group_of == planted.rows
   expect same_groups(found.columns.group_of, planted.columns)
+}
+
+test "a label for each of 100,000 rows is thinned out, though the four kinds take turns" {
+  set_time_limit(120s)
+  kinds = List.filled_by(100_000, row => row % 4)
+  var blocks = each_row_apart(kinds, 4, 20)
+  thin_out(edit blocks, Rules {})
+  expect blocks.rows.count() <= 500
 }
