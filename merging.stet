@@ -125,6 +125,9 @@ fn list_merges(blocks: Blocks, axis: Axis, window: Size, only_worthwhile: Bool) 
     every group in 1..min(blocks.grouping(axis).count(), 1 + window) { pairs_with_0(result, group) }
   }
 
+  // The list grows with the groups, and not with their pairs.
+  claim result.size <= 1_000_000 + blocks.grouping(axis).count()
+
   grouping = blocks.grouping(axis)
   count = grouping.count()
   if count < 2 { return [] }

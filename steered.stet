@@ -236,7 +236,7 @@ fn fit_other_side(edit blocks: Blocks, axis: Axis, rules: Rules) {
 
 // Settling lists every pair of groups that's worth merging, and with a label for each of 100,000
 // lines, that's billions. So while a side has very many groups, each is compared with just a few.
-fn thin_out(edit blocks: Blocks, rules: Rules) {
+fn thin_out(edit blocks: Blocks, rules: Rules, pairs: Size = pairs_per_round) {
   proved require rules.allow(blocks)
   claim rules.allow(blocks) and identical(blocks.table, old blocks.table)
   claim total_length(blocks) <= total_length(old blocks)
@@ -244,16 +244,16 @@ fn thin_out(edit blocks: Blocks, rules: Rules) {
   loop {
     decreases total_length(blocks)
 
-    rows_merged = merge_nearby(edit blocks, :rows, rules.rows)
-    columns_merged = merge_nearby(edit blocks, :columns, rules.columns)
+    rows_merged = merge_nearby(edit blocks, :rows, rules.rows, pairs)
+    columns_merged = merge_nearby(edit blocks, :columns, rules.columns, pairs)
     if not rows_merged and not columns_merged { return }
   }
 }
 
-fn merge_nearby(edit blocks: Blocks, axis: Axis, rule: Rule) -> Bool {
+fn merge_nearby(edit blocks: Blocks, axis: Axis, rule: Rule, pairs: Size) -> Bool {
   count = blocks.grouping(axis).count()
-  if rule.groups is :held(_) or count * count <= pairs_per_round { return false }
-  merge_alike(edit blocks, axis, window: pairs_per_round.ceil_div(count))
+  if rule.groups is :held(_) or count * count <= pairs { return false }
+  merge_alike(edit blocks, axis, window: pairs.ceil_div(count))
 }
 
 // Unlike the search's own groups, these may need settling even if no split helps. They may also

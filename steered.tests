@@ -13,6 +13,11 @@ fn each_row_apart(kinds: [Int], kind_count: Int, width: Int) -> Blocks {
   cut(table, List.filled_by(kinds.size, row => Int(row)), columns)
 }
 
+fn turned(blocks: Blocks) -> Blocks {
+  table = blocks.table.select(:columns, List.filled_by(blocks.table.column_count, at => Int(at)))
+  cut(table, blocks.columns.group_of, blocks.rows.group_of)
+}
+
 test "a start on one side is used to divide the other, before it's judged" {
   sizes = List.filled(6, 10)
   planted = plant(each(0..3), sizes, sizes, (r, c) => if r == c { 0.9 } else { 0.05 })
@@ -29,4 +34,17 @@ test "a label for each of 100,000 rows is thinned out, though the four kinds tak
   var blocks = each_row_apart(kinds, 4, 20)
   thin_out(edit blocks, Rules {})
   expect blocks.rows.count() <= 500
+}
+
+type Kind = Int where 0 <= it < 5
+
+test "thinning brings all of a kind's copies together, in whatever order they come" (
+  kinds: [Kind; 24],
+) {
+  // With so few pairs to a round, each group is compared with just one other.
+  var blocks = each_row_apart(kinds, 5, 60)
+  axis = each(Axis.all)
+  if axis is :columns { blocks = turned(blocks) }
+  thin_out(edit blocks, Rules {}, pairs: 1)
+  expect same_groups(blocks.grouping(axis).group_of, kinds)
 }
