@@ -5,6 +5,7 @@ part proofs/arranging
 import ./blocks { Blocks, layout_of }
 import ./groupings { Grouping }
 import ./lengths { renumbering_keeps_length }
+import ./tables { Axis }
 
 // Returns the same groups, renumbered. Row groups with more filled cells come first, and each
 // column group follows the row group in which it's densest. In a tie, the earlier first member
@@ -25,6 +26,28 @@ internal fn arrange(blocks: Blocks) -> Blocks {
   )
   proof same_length(arranged, blocks, row_order, column_order)
   arranged
+}
+
+// Renumbers one side's groups so that those with like densities are near each other, and those with
+// the same densities are side by side.
+internal fn by_densities(blocks: Blocks, axis: Axis) -> Grouping {
+  claim have_same_groups(result, blocks.grouping(axis))
+
+  var order = groups_of(blocks.grouping(axis))
+  order.sort_with((a, b) => is_denser(blocks, axis, a, b))
+  renumber(blocks.grouping(axis), order)
+}
+
+// Compares two groups in the first crossing group where their densities differ.
+fn is_denser(blocks: Blocks, axis: Axis, a: Int, b: Int) -> Bool {
+  sizes = blocks.grouping(axis).sizes
+  for crossing in 0..blocks.grouping(axis.other).count() {
+    own = F64(blocks.filled_at(axis, a, crossing)) / F64(sizes[a])
+    other = F64(blocks.filled_at(axis, b, crossing)) / F64(sizes[b])
+    if own != other { return own > other }
+  }
+
+  false
 }
 
 // The order lists each group once.

@@ -6,6 +6,9 @@ import ./groupings { Grouping }
 import ./lengths { cells_length, count_length, ln_2, microbits_per_bit, share_length, sizes_length }
 import ./tables { Axis, max_side }
 
+// About the most merges that are listed at once. The pairs of 100,000 groups would fill any memory.
+const max_listed = 1_000_000
+
 type Merge { first: Int, second: Int, saving: Int }
 
 // Merges pairs of groups, best first and each group at most once, and says whether that shortened
@@ -43,14 +46,8 @@ internal fn merge_cheapest(
   claim identical(blocks.grouping(axis.other), (old blocks).grouping(axis.other))
   claim identical(blocks.table, old blocks.table)
 
-  sizes = blocks.grouping(axis).sizes
-  var merges = list_merges(blocks, axis, sizes.size, only_worthwhile: false)
-  if sizes.any(size => size < least_size) {
-    prove every group in 0..sizes.size { pairs_with_0(merges, max(group, 1)) }
-    merges.retain(merge => min(sizes[merge.first], sizes[merge.second]) < least_size)
-    prove merges.size > 0
-  }
-
+  count = blocks.grouping(axis).count()
+  var merges = list_merges(blocks, axis, count, only_worthwhile: false, least_size)
   if favors_pattern {
     // Against a single crossing group, fullness is all that two groups can differ in.
     crossing_lines = blocks.grouping(axis.other).group_of.size
@@ -115,41 +112,49 @@ fn worthwhile_merges(blocks: Blocks, axis: Axis, window: Size = max_side) -> Lis
   list_merges(blocks, axis, window, only_worthwhile: true)
 }
 
-fn list_merges(blocks: Blocks, axis: Axis, window: Size, only_worthwhile: Bool) -> List<Merge> {
+// With over a thousand groups, only each one's best merges with later ones are listed. If any
+// groups are under the least size, each merge has one of those in it.
+fn list_merges(
+  blocks: Blocks,
+  axis: Axis,
+  window: Size,
+  only_worthwhile: Bool,
+  least_size: Int = 1,
+) -> List<Merge> {
   claim every merge in result { merge.first < merge.second }
-  claim if not only_worthwhile and window > 0 and blocks.grouping(axis).count() > 1 {
-    result.size > 0
-  }
-
-  claim if not only_worthwhile {
-    every group in 1..min(blocks.grouping(axis).count(), 1 + window) { pairs_with_0(result, group) }
-  }
+  claim if not only_worthwhile and window >= blocks.grouping(axis).count() > 1 { result.size > 0 }
 
   // The list grows with the groups, and not with their pairs.
   claim result.size <= 1_000_000 + blocks.grouping(axis).count()
 
-  grouping = blocks.grouping(axis)
-  count = grouping.count()
+  sizes = blocks.grouping(axis).sizes
+  count = sizes.size
   if count < 2 { return [] }
-  line_count = grouping.group_of.size
+  line_count = blocks.grouping(axis).group_of.size
   one_less = sizes_length(count, line_count) - sizes_length(count - 1, line_count)
 
   // This looks at every pair of groups, so it saves the logarithms that it can. Overheads depend
   // only on a group's size, and many pairs add up to the same one.
   var overheads = Map<Int, Int>()
-  own_overheads = grouping.sizes.map(size => overhead(blocks, axis, size))
+  own_overheads = sizes.map(size => overhead(blocks, axis, size))
   own_cells = List.filled_by(count, group => cells_as_one(blocks, axis, [group]))
   profiles = List.filled_by(count, group => Profile.of(blocks, axis, group))
 
+  has_small = sizes.any(size => size < least_size)
+  most_each = max_listed.ceil_div(count)
   var merges = List<Merge>()
   for first in 0..count {
-    for second in first + 1..min(count, first + 1 + window) {
-      invariant only_worthwhile
-        or every group in 1..(if first == 0 { second } else { min(count, 1 + window) }) {
-          pairs_with_0(merges, group)
-        }
+    invariant merges.size <= first * most_each
+    invariant if not only_worthwhile and window >= count and first > 0 { merges.size > 0 }
 
-      size = grouping.sizes[first] + grouping.sizes[second]
+    var own = List<Merge>()
+    for second in first + 1..min(count, first + 1 + window) {
+      invariant only_worthwhile or own.size > 0 or every other in first + 1..second {
+        has_small and min(sizes[first], sizes[other]) >= least_size
+      }
+
+      if has_small and min(sizes[first], sizes[second]) >= least_size { continue }
+      size = sizes[first] + sizes[second]
 
       // A merge gains by having one group less to describe, and loses by mixing their cells.
       gain = one_less
@@ -159,16 +164,15 @@ fn list_merges(blocks: Blocks, axis: Axis, window: Size, only_worthwhile: Bool) 
       if only_worthwhile and least_loss(profiles[first], profiles[second]) > F64(gain) { continue }
       loss = cells_as_one(blocks, axis, [first, second]) - own_cells[first] - own_cells[second]
       if gain > loss or not only_worthwhile {
-        merges.push(Merge { first, second, saving: gain - loss })
+        own.push(Merge { first, second, saving: gain - loss })
       }
     }
+
+    if own.size > most_each { own.sort_by_int(merge => -merge.saving) }
+    merges.extend(own.first_items(most_each))
   }
 
   merges.sorted_by(merge => -merge.saving)
-}
-
-spec fn pairs_with_0(merges: [Merge], group: Int) -> Bool {
-  any merge in merges { merge.first == 0 and merge.second == group }
 }
 
 // A group's size, and the square roots of how many filled and empty cells a member has, on average,

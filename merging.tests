@@ -140,3 +140,11 @@ test "a group that's too small is merged, even if two others are more alike" {
   merge_cheapest(edit blocks, :rows, 1, favors_pattern: false, least_size)
   expect blocks.rows.sizes == if least_size == 10 { [100, 50, 10] } else { [50, 50, 60] }
 }
+
+test "of very many merges, each group's best with later ones are listed" {
+  // All 1,124,250 pairs are worth merging, and the last group is every other one's best.
+  groups = List.filled_by(1600, row => min(row, 1499))
+  merges = worthwhile_merges(cut(drawn(List.filled(1600, "#")), groups, [0]), :rows)
+  expect merges.size <= 1_000_000
+  expect merges.count(merge => merge.second == 1499) == 1499
+}

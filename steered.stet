@@ -1,5 +1,6 @@
 // Runs the search from the groups that a caller chose.
 
+import ./arranging { by_densities }
 import ./blocks { Blocks, total_length }
 import ./groupings { Grouping }
 import ./labellings { Labelling, keeps_places }
@@ -234,8 +235,8 @@ fn fit_other_side(edit blocks: Blocks, axis: Axis, rules: Rules) {
   }
 }
 
-// Settling lists every pair of groups that's worth merging, and with a label for each of 100,000
-// lines, that's billions. So while a side has very many groups, each is compared with just a few.
+// Settling compares every pair of groups, and with a label for each of 100,000 lines, that's
+// billions. So while a side has very many groups, each is compared with just a few.
 fn thin_out(edit blocks: Blocks, rules: Rules, pairs: Size = pairs_per_round) {
   proved require rules.allow(blocks)
   claim rules.allow(blocks) and identical(blocks.table, old blocks.table)
@@ -253,7 +254,10 @@ fn thin_out(edit blocks: Blocks, rules: Rules, pairs: Size = pairs_per_round) {
 fn merge_nearby(edit blocks: Blocks, axis: Axis, rule: Rule, pairs: Size) -> Bool {
   count = blocks.grouping(axis).count()
   if rule.groups is :held(_) or count * count <= pairs { return false }
-  merge_alike(edit blocks, axis, window: pairs.ceil_div(count))
+
+  // In the caller's order, alike groups may never be near each other, as when kinds take turns.
+  var sorted = blocks.with_grouping(axis, by_densities(blocks, axis))
+  merge_alike(edit sorted, axis, window: pairs.ceil_div(count)) and blocks.keep_if_shorter(sorted)
 }
 
 // Unlike the search's own groups, these may need settling even if no split helps. They may also

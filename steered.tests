@@ -45,6 +45,9 @@ test "thinning brings all of a kind's copies together, in whatever order they co
   var blocks = each_row_apart(kinds, 5, 60)
   axis = each(Axis.all)
   if axis is :columns { blocks = turned(blocks) }
-  thin_out(edit blocks, Rules {}, pairs: 1)
+
+  // The other side is held, or a kind with one line wouldn't pay for its crossing group.
+  still = Rule { groups: :held(Labelling.of_groups(blocks.grouping(axis.other))) }
+  thin_out(edit blocks, Rules {}.with_rule(axis.other, still), pairs: 1)
   expect same_groups(blocks.grouping(axis).group_of, kinds)
 }
