@@ -1,6 +1,8 @@
 // Steers small tables through the package's public calls.
 
-import cocluster { Axis, Cell, Clustering, Steering, SteeringError, Table, cluster, cluster_with }
+import cocluster {
+  Axis, Cell, Clustering, Grouping, Steering, SteeringError, Table, cluster, cluster_with,
+}
 import random
 
 fn table_of(height: Int, width: Int, is_filled: fn(Int, Int) -> Bool) -> Table {
@@ -172,10 +174,10 @@ fn shop(seed: Int) -> Table {
   Table.new(5000, 1000, cells) catch e { panic("{e}") }
 }
 
-// How many customers are in a group whose commonest kind is their own.
-fn told_apart(found: Clustering) -> Int {
-  var counts = List.filled(found.rows().count(), List.filled(10, 0))
-  for row, group in found.rows().group_of { counts[group][row % 10] += 1 }
+// How many customers, or products, are in a group whose commonest kind is their own.
+fn told_apart(grouping: Grouping) -> Int {
+  var counts = List.filled(grouping.count(), List.filled(10, 0))
+  for line, group in grouping.group_of { counts[group][line % 10] += 1 }
   counts.sum(by_kind => by_kind.max() else panic("there are ten"))
 }
 
@@ -183,7 +185,7 @@ test "a shop's ten kinds of customer are found within a limit of ten" {
   set_time_limit(120s)
   columns = each(at_most(10), Steering {})
   found = cluster_with(shop(each(0..3)), at_most(10), columns)
-  expect found.rows().count() == 10 and told_apart(found) >= 4750
+  expect found.rows().count() == 10 and told_apart(found.rows()) >= 4750
   expect (found.columns().count() <= 10) == (columns.limit is not none)
 }
 
@@ -330,7 +332,7 @@ test "a least size of over half a side leaves one block" {
 test "a shop's kinds of customer stay apart when its heavy buyers are too few for a group" {
   set_time_limit(120s)
   found = cluster_with(shop(each(0..3)), at_least(200))
-  expect found.rows().sizes.all(size => size >= 200) and told_apart(found) >= 4750
+  expect found.rows().sizes.all(size => size >= 200) and told_apart(found.rows()) >= 4750
 }
 
 test "a held group reaches its least size with lines that have no label" {
@@ -382,5 +384,15 @@ test "a split that still pays once its smaller half is filled up is kept" {
 test "a shop's kinds are found even if each has just the least size" {
   set_time_limit(120s)
   found = cluster_with(shop(each(0..3)), at_least(500))
-  expect found.rows().sizes == List.filled(10, 500) and told_apart(found) >= 4750
+  expect found.rows().sizes == List.filled(10, 500) and told_apart(found.rows()) >= 4750
+}
+
+test "a shop's kinds stay apart when its products only just have their least size" {
+  set_time_limit(120s)
+  rows = each(at_least(500), Steering {})
+  found = cluster_with(shop(each(0..5)), rows, at_least(100))
+  expect told_apart(found.rows()) >= 4750 and told_apart(found.columns()) >= 950
+  if rows.least_size is not none {
+    expect found.rows().count() == 10 and found.columns().count() == 10
+  }
 }
