@@ -44,6 +44,12 @@ internal spec fn Rules.allow(self, blocks: Blocks) -> Bool {
   @rows.allows(blocks.rows) and @columns.allows(blocks.columns)
 }
 
+// Each held side meets its rule, whether or not the other does.
+internal spec fn Rules.are_met_where_held(self, blocks: Blocks) -> Bool {
+  (@rows.groups is not :held(_) or @rows.allows(blocks.rows))
+    and (@columns.groups is not :held(_) or @columns.allows(blocks.columns))
+}
+
 internal fn Rules.on(self, axis: Axis) -> read Rule {
   match axis {
     :rows => @rows
@@ -106,4 +112,17 @@ internal fn Rules.without_limits(self) -> Rules {
 
 fn Rule.without_limit(self) -> Rule {
   if @groups is :limited(_) { Rule { least_size: @least_size } } else { self }
+}
+
+// Lets a group that isn't held be a quarter short of its least size, so long as its side has enough
+// lines to fill up every group.
+internal fn Rules.eased(self, table: Table) -> Rules {
+  Rules { rows: @rows.eased(table.row_count), columns: @columns.eased(table.column_count) }
+}
+
+fn Rule.eased(self, line_count: Size) -> Rule {
+  if @groups is :held(_) or line_count == 0 { return self }
+  var most = line_count / @least_size
+  if @groups is :limited(limit) { most = min(most, limit) }
+  Rule { groups: :limited(most), least_size: @least_size - @least_size / 4 }
 }

@@ -52,8 +52,13 @@ fn bring_within(take found: Blocks, first: Blocks, rules: Rules) -> Blocks {
   // go past them and merge. But that can end up longer, even than the first groups, so both are
   // tried.
   fill_held(edit found, rules)
-  merge_down(edit found, rules)
-  improve(edit found, rules)
+  var merged = copy found
+
+  // Short of groups on both sides, the cheapest merges would join the rare products of different
+  // kinds, and then those kinds' customers could no longer be told apart.
+  both_shrink = rules.rows.excess(found.rows) > 0 and rules.columns.excess(found.columns) > 0
+  merge_down(edit merged, rules, favors_pattern: both_shrink)
+  improve(edit merged, rules)
   within = Blocks.of(
     first.table,
     if_allowed(first.rows, rules.rows),
@@ -64,8 +69,31 @@ fn bring_within(take found: Blocks, first: Blocks, rules: Rules) -> Blocks {
   }
 
   var best = search_from(within, rules)
-  _ = best.keep_if_shorter(found)
+  _ = best.keep_if_shorter(merged)
+  try_filling(edit best, found, rules)
   best
+}
+
+// A kind that only just has the least size is often found a few lines short, and merging would then
+// mix it with another. So this merges only the groups that are well short, and fills up the rest.
+// It changes to that answer if it's shorter.
+fn try_filling(edit best: Blocks, take found: Blocks, rules: Rules) {
+  proved require rules.allow(best), identical(found.table, best.table), rules.fit(best.table)
+  proved require rules.are_met_where_held(found)
+  claim rules.allow(best) and identical(best.table, old best.table)
+  claim total_length(best) <= total_length(old best)
+
+  small = rules.rows.small_count(found.rows) + rules.columns.small_count(found.columns)
+  if small == 0 { return }
+  eased = rules.eased(found.table)
+
+  // A kind's best-sellers are too few for a group, and have to join its own rare products.
+  merge_down(edit found, eased, favors_pattern: true)
+  settle(edit found, eased)
+  fill_up(edit found, :rows, rules.rows)
+  fill_up(edit found, :columns, rules.columns)
+  settle(edit found, rules)
+  if best.keep_if_shorter(found) { shorten(edit best, rules) }
 }
 
 // Each held side has just its labelled groups.
@@ -121,15 +149,10 @@ fn fill_held(edit blocks: Blocks, rules: Rules) {
 }
 
 // Merges groups until both sides are within their limits, and none is too small.
-fn merge_down(edit blocks: Blocks, rules: Rules) {
-  proved require keeps_held(blocks, rules), rules.fit(blocks.table)
-  proved require rules.rows.groups is not :held(_) or rules.rows.allows(blocks.rows)
-  proved require rules.columns.groups is not :held(_) or rules.columns.allows(blocks.columns)
+fn merge_down(edit blocks: Blocks, rules: Rules, favors_pattern: Bool) {
+  proved require rules.are_met_where_held(blocks), rules.fit(blocks.table)
   claim rules.allow(blocks) and identical(blocks.table, old blocks.table)
 
-  // Short of groups on both sides, the cheapest merges would join the rare products of different
-  // kinds, and then those kinds' customers could no longer be told apart.
-  favors_pattern = rules.rows.excess(blocks.rows) > 0 and rules.columns.excess(blocks.columns) > 0
   while not is_within(blocks, rules) {
     invariant identical(blocks.table, old blocks.table)
     invariant rules.rows.groups is not :held(_) or identical(blocks.rows, old blocks.rows)
