@@ -396,3 +396,31 @@ test "a shop's kinds stay apart when its products only just have their least siz
     expect found.rows().count() == 10 and found.columns().count() == 10
   }
 }
+
+// Lists each line's kind, given how many lines each has.
+fn in_runs(sizes: [Int]) -> List<Int> {
+  var kinds = List<Int>()
+  for kind, size in sizes { kinds.grow_by(size, kind) }
+  kinds
+}
+
+// Full or empty blocks of these heights and widths, with a # in the picture for each full one.
+fn blocks_of(heights: [Int], widths: [Int], picture: [Str]) -> Table {
+  (rows, columns) = (in_runs(heights), in_runs(widths))
+  table_of(rows.size, columns.size, (r, c) => picture[rows[r]][columns[c]] == '#')
+}
+
+test "limits on both sides join the kinds that cost least to join" {
+  table = blocks_of([10, 100, 30, 10], [20, 10, 20, 30], [".##.", "..##", "####", "#..."])
+  found = cluster_with(table, at_most(3), at_most(3))
+  expect bits(found) == "1435.51"
+  expect found.rows().group_of == in_runs([10, 100, 30, 10]).map(kind => [2, 0, 1, 2][kind])
+  expect found.columns().members(found.columns().group_of[0]) == List.filled_by(30, at => Int(at))
+}
+
+test "a limit with a least size joins whole kinds, where that's shorter than parting them" {
+  table = blocks_of([8, 10, 24, 9], [20, 15], ["#.", "##", ".#", ".."])
+  found = cluster_with(table, Steering { limit: 3, least_size: 10 })
+  expect bits(found) == "521.54"
+  expect found.rows().group_of == in_runs([8, 10, 24, 9]).map(kind => [2, 1, 0, 2][kind])
+}
