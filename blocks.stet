@@ -98,11 +98,22 @@ internal fn Blocks.grouping(self, axis: Axis) -> read Grouping {
   }
 }
 
-// The count of the block where a group on this axis meets a group on the other one.
-internal fn Blocks.filled_at(self, axis: Axis, group: Int, crossing: Int) -> Int {
-  match axis {
-    :rows => @filled[group][crossing]
-    :columns => @filled[crossing][group]
+// The groups' sizes and the blocks' counts, which are all that it takes to price a merge.
+internal trait Counted {
+  sizes(self, axis: Axis) -> [Int]
+
+  // The count of the block where a group on this axis meets a group on the other one.
+  filled_at(self, axis: Axis, group: Int, crossing: Int) -> Int
+}
+
+pub Blocks is Counted {
+  fn sizes(self, axis: Axis) -> [Int] { @grouping(axis).sizes }
+
+  fn filled_at(self, axis: Axis, group: Int, crossing: Int) -> Int {
+    match axis {
+      :rows => @filled[group][crossing]
+      :columns => @filled[crossing][group]
+    }
   }
 }
 

@@ -1,7 +1,7 @@
 // Joins groups that aren't worth telling apart. An early split can cut through what turns out to be
 // one group, and regrouping doesn't undo that, since each line fits the half that it's in.
 
-import ./blocks { Blocks, total_length }
+import ./blocks { Blocks, Counted, total_length }
 import ./groupings { Grouping }
 import ./lengths { cells_length, count_length, ln_2, microbits_per_bit, share_length, sizes_length }
 import ./tables { Axis, max_side }
@@ -9,7 +9,7 @@ import ./tables { Axis, max_side }
 // About the most merges that are listed at once. The pairs of 100,000 groups would fill any memory.
 const max_listed = 1_000_000
 
-type Merge { first: Int, second: Int, saving: Int }
+internal data Merge { first: Int, second: Int, saving: Int }
 
 // Merges pairs of groups, best first and each group at most once, and says whether that shortened
 // the description. If not, nothing changes. Only groups whose numbers are within `window` of each
@@ -46,8 +46,7 @@ internal fn merge_cheapest(
   claim identical(blocks.grouping(axis.other), (old blocks).grouping(axis.other))
   claim identical(blocks.table, old blocks.table)
 
-  count = blocks.grouping(axis).count()
-  var merges = list_merges(blocks, axis, count, only_worthwhile: false, least_size)
+  var merges = needed_merges(blocks, axis, least_size)
   if favors_pattern {
     // Against a single crossing group, fullness is all that two groups can differ in.
     crossing_lines = blocks.grouping(axis.other).group_of.size
@@ -64,6 +63,12 @@ internal fn merge_cheapest(
   blocks = blocks.with_grouping(axis, merged(blocks.grouping(axis), merges, most))
 }
 
+// Lists merges whatever they cost, with the cheapest first. If any groups are under the least size,
+// each merge has one of those in it.
+internal fn needed_merges(blocks: any Counted, axis: Axis, least_size: Int) -> List<Merge> {
+  list_merges(blocks, axis, blocks.sizes(axis).size, only_worthwhile: false, least_size)
+}
+
 // No group is smaller than the smallest was before.
 internal spec fn only_grows(after: Grouping, before: Grouping) -> Bool {
   every size in after.sizes {
@@ -71,7 +76,7 @@ internal spec fn only_grows(after: Grouping, before: Grouping) -> Bool {
   }
 }
 
-fn merged(grouping: Grouping, merges: [Merge], most: Size? = none) -> Grouping {
+internal fn merged(grouping: Grouping, merges: [Merge], most: Size? = none) -> Grouping {
   claim result.count() <= grouping.count() and only_grows(result, grouping)
   claim if most != 0 and merges.first() is some(best) and best.first != best.second {
     result.count() < grouping.count()
@@ -108,35 +113,38 @@ fn merged(grouping: Grouping, merges: [Merge], most: Size? = none) -> Grouping {
 }
 
 // Lists the merges that would each shorten the description, with the largest saving first.
-fn worthwhile_merges(blocks: Blocks, axis: Axis, window: Size = max_side) -> List<Merge> {
+internal fn worthwhile_merges(
+  blocks: any Counted,
+  axis: Axis,
+  window: Size = max_side,
+) -> List<Merge> {
   list_merges(blocks, axis, window, only_worthwhile: true)
 }
 
-// With over a thousand groups, only each one's best merges with later ones are listed. If any
-// groups are under the least size, each merge has one of those in it.
+// With over a thousand groups, only each one's best merges with later ones are listed.
 fn list_merges(
-  blocks: Blocks,
+  blocks: any Counted,
   axis: Axis,
   window: Size,
   only_worthwhile: Bool,
   least_size: Int = 1,
 ) -> List<Merge> {
   claim every merge in result { merge.first < merge.second }
-  claim if not only_worthwhile and window >= blocks.grouping(axis).count() > 1 { result.size > 0 }
+  claim if not only_worthwhile and window >= blocks.sizes(axis).size > 1 { result.size > 0 }
 
   // The list grows with the groups, and not with their pairs.
-  claim result.size <= 1_000_000 + blocks.grouping(axis).count()
+  claim result.size <= 1_000_000 + blocks.sizes(axis).size
 
-  sizes = blocks.grouping(axis).sizes
+  sizes = blocks.sizes(axis)
   count = sizes.size
   if count < 2 { return [] }
-  line_count = blocks.grouping(axis).group_of.size
+  line_count = sizes.sum()
   one_less = sizes_length(count, line_count) - sizes_length(count - 1, line_count)
 
   // This looks at every pair of groups, so it saves the logarithms that it can. Overheads depend
   // only on a group's size, and many pairs add up to the same one.
   var overheads = Map<Int, Int>()
-  own_overheads = sizes.map(size => overhead(blocks, axis, size))
+  own_overheads = sizes.map(size => overhead(blocks, axis, size, line_count))
   own_cells = List.filled_by(count, group => cells_as_one(blocks, axis, [group]))
   profiles = List.filled_by(count, group => Profile.of(blocks, axis, group))
 
@@ -160,7 +168,7 @@ fn list_merges(
       gain = one_less
         + own_overheads[first]
         + own_overheads[second]
-        - overheads.get_or_insert_by(size, () => overhead(blocks, axis, size))
+        - overheads.get_or_insert_by(size, () => overhead(blocks, axis, size, line_count))
       if only_worthwhile and least_loss(profiles[first], profiles[second]) > F64(gain) { continue }
       loss = cells_as_one(blocks, axis, [first, second]) - own_cells[first] - own_cells[second]
       if gain > loss or not only_worthwhile {
@@ -179,10 +187,10 @@ fn list_merges(
 // in each of its blocks.
 type Profile { size: F64, roots: List<F64> }
 
-fn Profile.of(blocks: Blocks, axis: Axis, group: Int) -> Profile {
-  size = blocks.grouping(axis).sizes[group]
+fn Profile.of(blocks: any Counted, axis: Axis, group: Int) -> Profile {
+  size = blocks.sizes(axis)[group]
   var roots = List<F64>()
-  for crossing, width in blocks.grouping(axis.other).sizes {
+  for crossing, width in blocks.sizes(axis.other) {
     filled = blocks.filled_at(axis, group, crossing)
     for count in [filled, size * width - filled] { roots.push((F64(count) / F64(size)).sqrt()) }
   }
@@ -203,16 +211,15 @@ fn least_loss(a: Profile, b: Profile) -> F64 {
 }
 
 // The length of the memberships and the blocks' counts, for a group of this size.
-fn overhead(blocks: Blocks, axis: Axis, size: Int) -> Int {
-  share_length(size, blocks.grouping(axis).group_of.size)
-    + blocks.grouping(axis.other).sizes.sum(width => count_length(size * width))
+fn overhead(blocks: any Counted, axis: Axis, size: Int, line_count: Int) -> Int {
+  share_length(size, line_count) + blocks.sizes(axis.other).sum(width => count_length(size * width))
 }
 
 // The length of these groups' cells, if they were one group.
-inline fn cells_as_one(blocks: Blocks, axis: Axis, groups: [Int]) -> Int {
-  size = groups.sum(group => blocks.grouping(axis).sizes[group])
+inline fn cells_as_one(blocks: any Counted, axis: Axis, groups: [Int]) -> Int {
+  size = groups.sum(group => blocks.sizes(axis)[group])
   var length = 0
-  for crossing, width in blocks.grouping(axis.other).sizes {
+  for crossing, width in blocks.sizes(axis.other) {
     filled = groups.sum(group => blocks.filled_at(axis, group, crossing))
     if filled > 0 { length += cells_length(filled, size * width) }
   }

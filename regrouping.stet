@@ -113,7 +113,7 @@ internal fn fill_up(edit blocks: Blocks, axis: Axis, rule: Rule) {
   claim identical(blocks.table, old blocks.table)
 
   before = blocks.grouping(axis)
-  if rule.small_count(before) == 0 { return }
+  if rule.small_count(before.sizes) == 0 { return }
   prices = Prices.of(blocks, axis)
   var labels = copy before.group_of, sizes = copy before.sizes
   for group in 0..before.count() {

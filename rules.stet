@@ -88,16 +88,14 @@ internal fn Rule.room_for(self, wanted: Size, grouping: Grouping) -> Size {
 }
 
 // How many groups are under the least size.
-internal fn Rule.small_count(self, grouping: Grouping) -> Size {
-  grouping.sizes.count(size => size < @least_size)
-}
+internal fn Rule.small_count(self, sizes: [Int]) -> Size { sizes.count(size => size < @least_size) }
 
 // How many groups a side has to lose: those over its limit, or those that are too small if they're
 // more. A held side can't lose any.
-internal fn Rule.excess(self, grouping: Grouping) -> Size {
+internal fn Rule.excess(self, sizes: [Int]) -> Size {
   match @groups {
-    :free => @small_count(grouping)
-    :limited(limit) => max(grouping.count() - limit, @small_count(grouping))
+    :free => @small_count(sizes)
+    :limited(limit) => max(sizes.size - limit, @small_count(sizes))
     :held(_) => 0
   }
 }

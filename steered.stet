@@ -56,7 +56,8 @@ fn bring_within(take found: Blocks, first: Blocks, rules: Rules) -> Blocks {
 
   // Short of groups on both sides, the cheapest merges would join the rare products of different
   // kinds, and then those kinds' customers could no longer be told apart.
-  both_shrink = rules.rows.excess(found.rows) > 0 and rules.columns.excess(found.columns) > 0
+  both_shrink =
+    rules.rows.excess(found.rows.sizes) > 0 and rules.columns.excess(found.columns.sizes) > 0
   merge_down(edit merged, rules, favors_pattern: both_shrink)
   improve(edit merged, rules)
   within = Blocks.of(
@@ -83,7 +84,7 @@ fn try_filling(edit best: Blocks, take found: Blocks, rules: Rules) {
   claim rules.allow(best) and identical(best.table, old best.table)
   claim total_length(best) <= total_length(old best)
 
-  small = rules.rows.small_count(found.rows) + rules.columns.small_count(found.columns)
+  small = rules.rows.small_count(found.rows.sizes) + rules.columns.small_count(found.columns.sizes)
   if small == 0 { return }
   eased = rules.eased(found.table)
 
@@ -133,13 +134,13 @@ fn is_within(blocks: Blocks, rules: Rules) -> Bool {
 }
 
 fn is_side_within(grouping: Grouping, rule: Rule) -> Bool {
-  rule.excess(grouping) == 0 and rule.small_count(grouping) == 0
+  rule.excess(grouping.sizes) == 0 and rule.small_count(grouping.sizes) == 0
 }
 
 fn if_allowed(grouping: Grouping, rule: Rule) -> Grouping {
   claim if rule.allows(grouping) { identical(result, grouping) }
 
-  if rule.excess(grouping) == 0 { grouping } else { Grouping.whole(grouping.group_of.size) }
+  if rule.excess(grouping.sizes) == 0 { grouping } else { Grouping.whole(grouping.group_of.size) }
 }
 
 // A held group that's too small can't be merged, so it takes lines that have no label.
@@ -159,8 +160,8 @@ fn merge_down(edit blocks: Blocks, rules: Rules, favors_pattern: Bool) {
     invariant rules.columns.groups is not :held(_) or identical(blocks.columns, old blocks.columns)
     decreases blocks.rows.count() + blocks.columns.count()
 
-    rows = rules.rows.excess(blocks.rows)
-    columns = rules.columns.excess(blocks.columns)
+    rows = rules.rows.excess(blocks.rows.sizes)
+    columns = rules.columns.excess(blocks.columns.sizes)
     axis: Axis = if rows >= columns { :rows } else { :columns }
 
     // Each round prices every pair, so it makes many merges at first, and the last few one by one.
@@ -173,7 +174,7 @@ fn merge_down(edit blocks: Blocks, rules: Rules, favors_pattern: Bool) {
 // A single group is within any limit, and has all of the lines.
 proof fn can_merge(grouping: Grouping, rule: Rule) {
   require rule.fits(grouping.group_of.size)
-  claim if rule.excess(grouping) > 0 { grouping.sizes.size > 1 }
+  claim if rule.excess(grouping.sizes) > 0 { grouping.sizes.size > 1 }
 }
 
 // Searches from the first groups, in which a held side's lines with no label are still apart.
