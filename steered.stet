@@ -5,6 +5,7 @@ import ./blocks { Blocks, total_length }
 import ./groupings { Grouping }
 import ./labellings { Labelling, keeps_places }
 import ./merging { merge_alike, merge_cheapest }
+import ./joining { join_within }
 import ./regrouping { fill_up, place_unlabelled }
 import ./resembling { by_resemblance, starves_a_group }
 import ./rules { Rule, Rules }
@@ -26,17 +27,19 @@ internal fn steer(first: Blocks, rules: Rules) -> Blocks {
 
   // Least sizes don't change an answer that already meets them, and after that, nor do limits.
   unbounded = search_from(first, rules.without_limits().without_least_sizes())
-  limited = bring_within(unbounded, first, rules.without_least_sizes())
+  limited = bring_within(unbounded, unbounded, first, rules.without_least_sizes())
   if is_within(limited, rules) { return limited }
-  sized = bring_within(unbounded, first, rules.without_limits())
-  bring_within(sized, first, rules)
+  sized = bring_within(unbounded, unbounded, first, rules.without_limits())
+  bring_within(sized, unbounded, first, rules)
 }
 
 // Turns the answer under looser rules into one that meets these. If it does already, it's kept.
-fn bring_within(take found: Blocks, first: Blocks, rules: Rules) -> Blocks {
+// `kinds` is the answer with no limits or least sizes at all.
+fn bring_within(take found: Blocks, kinds: Blocks, first: Blocks, rules: Rules) -> Blocks {
   proved require can_begin(first, rules.without_limits().without_least_sizes()),
     rules.fit(first.table)
   proved require keeps_held(found, rules), identical(found.table, first.table)
+  proved require keeps_held(kinds, rules), identical(kinds.table, first.table)
   proved require beats_one_block(found, rules)
   claim rules.allow(result) and identical(result.table, first.table)
   claim beats_one_block(result, rules)
@@ -72,6 +75,7 @@ fn bring_within(take found: Blocks, first: Blocks, rules: Rules) -> Blocks {
   var best = search_from(within, rules)
   _ = best.keep_if_shorter(merged)
   try_filling(edit best, found, rules)
+  try_joining(edit best, kinds, rules)
   best
 }
 
@@ -95,6 +99,19 @@ fn try_filling(edit best: Blocks, take found: Blocks, rules: Rules) {
   fill_up(edit found, :columns, rules.columns)
   settle(edit found, rules)
   if best.keep_if_shorter(found) { shorten(edit best, rules) }
+}
+
+// Changes to another way of joining whole kinds, if one is shorter by over a fiftieth of what their
+// cells take. Less than that isn't worth the risk of mixing kinds that were kept apart on purpose.
+fn try_joining(edit best: Blocks, take kinds: Blocks, rules: Rules) {
+  proved require rules.allow(best), identical(kinds.table, best.table), rules.fit(best.table)
+  proved require keeps_held(kinds, rules)
+  claim rules.allow(best) and identical(best.table, old best.table)
+  claim total_length(best) <= total_length(old best)
+
+  fill_held(edit kinds, rules)
+  joined = join_within(kinds, rules, best.length.total() - kinds.length.cells / 50) else return
+  if is_within(joined, rules) and best.keep_if_shorter(joined) { improve(edit best, rules) }
 }
 
 // Each held side has just its labelled groups.

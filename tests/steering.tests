@@ -151,34 +151,34 @@ test "a limit on one side can leave the other with nothing to divide" {
   expect found.rows().count() == 1 and found.columns().count() == 1 and bits(found) == "315.24"
 }
 
-// A line's kind is its number modulo 10. A quarter of the customers buy four times as much as the
-// rest, nine times in ten of their own kind, and a kind's nth product has a weight of 1/n.
-fn shop(seed: Int) -> Table {
+// A line's kind is its number modulo `kinds`. A quarter of the customers buy four times as much as
+// the rest, nine times in ten of their own kind, and a kind's nth product has a weight of 1/n.
+fn shop(seed: Int, kinds: Int = 10) -> Table {
   var rng = random.new(seed), cells = List<Cell>(), running_weights = List<F64>(), total = 0.0
   for n in 1..=100 {
     total += 1.0 / F64(n)
     running_weights.push(total)
   }
 
-  for row in 0..5000 {
-    for _ in 0..if row / 10 % 4 == 0 { 20 } else { 5 } {
-      kind = if rng.chance(0.1) { rng.below(10) } else { row % 10 }
+  for row in 0..500 * kinds {
+    for _ in 0..if row / kinds % 4 == 0 { 20 } else { 5 } {
+      kind = if rng.chance(0.1) { rng.below(kinds) } else { row % kinds }
       drawn = rng.float() * total
       cells.push(Cell {
         row,
-        column: 10 * running_weights.partition_point(each => each < drawn) + kind,
+        column: kinds * running_weights.partition_point(each => each < drawn) + kind,
       })
     }
   }
 
-  Table.new(5000, 1000, cells) catch e { panic("{e}") }
+  Table.new(500 * kinds, 100 * kinds, cells) catch e { panic("{e}") }
 }
 
 // How many customers, or products, are in a group whose commonest kind is their own.
-fn told_apart(grouping: Grouping) -> Int {
-  var counts = List.filled(grouping.count(), List.filled(10, 0))
-  for line, group in grouping.group_of { counts[group][line % 10] += 1 }
-  counts.sum(by_kind => by_kind.max() else panic("there are ten"))
+fn told_apart(grouping: Grouping, kinds: Int = 10) -> Int {
+  var counts = List.filled(grouping.count(), List.filled(kinds, 0))
+  for line, group in grouping.group_of { counts[group][line % kinds] += 1 }
+  counts.sum(by_kind => by_kind.max() else panic("there are kinds"))
 }
 
 test "a shop's ten kinds of customer are found within a limit of ten" {
@@ -423,4 +423,10 @@ test "a limit with a least size joins whole kinds, where that's shorter than par
   found = cluster_with(table, Steering { limit: 3, least_size: 10 })
   expect bits(found) == "521.54"
   expect found.rows().group_of == in_runs([8, 10, 24, 9]).map(kind => [2, 1, 0, 2][kind])
+}
+
+test "limits on both sides keep a shop's kinds apart, even where mixing them is a little shorter" {
+  set_time_limit(120s)
+  found = cluster_with(shop(each(0..12), kinds: 4), at_most(4), at_most(4))
+  expect told_apart(found.rows(), kinds: 4) >= 1900
 }

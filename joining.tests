@@ -1,0 +1,40 @@
+import ./labellings { Labelling }
+import ./samples { cut, drawn }
+
+// Row kinds of 8, 10, 24 and 9 fill the first 20 columns, all 35, the last 15 and none.
+fn four_kinds() -> Blocks {
+  rows = List.filled(8, 0) + List.filled(10, 1) + List.filled(24, 2) + List.filled(9, 3)
+  table = drawn(
+    rows.map(
+      kind => [
+        "####################...............",
+        "###################################",
+        "....................###############",
+        "...................................",
+      ][kind]
+    )
+  )
+  cut(table, rows, List.filled(20, 0) + List.filled(15, 1))
+}
+
+test "a dearer merge is made where it saves making a second" {
+  rules = Rules { rows: Rule { least_size: 10 } }
+  found = join_within(four_kinds(), rules, Int.max_value()) else panic("there's a way")
+  expect found.rows.sizes == [17, 10, 24] and found.columns.sizes == [20, 15]
+
+  // A way is only returned if it's shorter than the length to beat.
+  expect join_within(four_kinds(), rules, found.length.total() + 1) is not none
+  expect join_within(four_kinds(), rules, found.length.total()) is none
+}
+
+test "a side that meets its rule makes the merges that then pay, unless it's held" {
+  kinds = four_kinds()
+  is_held = each(false, true)
+  rules = Rules {
+    rows: if is_held { Rule { groups: :held(Labelling.of_groups(kinds.rows)) } } else { Rule {} },
+    columns: Rule { groups: :limited(1) },
+  }
+
+  found = join_within(kinds, rules, Int.max_value()) else panic("there's a way")
+  expect found.rows.sizes == if is_held { [8, 10, 24, 9] } else { [32, 10, 9] }
+}
