@@ -6,18 +6,10 @@
   side is divided. So a kind is taken to be plain if dividing the other side for it shortens the
   description. Two kinds of three rows by five columns, among twenty, may not, and then their new
   lines can all get one of the two labels.
-- **What should a least size do to a held group that's smaller?** The ticket doesn't say. Sending
-  its members elsewhere would break rule 7, and returning it would break rule 9. So it's filled up
-  with lines that have no label, even ones that fit another group better. If there are too few of
-  those, the steering is refused.
-- **May a group that would be too small take in other lines?** The ticket sends its members to other
-  groups, and also asks for the shortest answer. Small groups are merged away, but the search may
-  then split one off again with enough other lines to reach the least size, if that's shorter. So
-  kinds of 8, 6 and 4 lines with a least size of 9 give two groups of 9, and not one. Without
-  this, planted tables came out 3% to 10% longer on average.
-- **With both limits and least sizes, which "same answer" wins?** The answer without least sizes may
-  meet them, while a different answer without limits meets those. Each was promised. The one without
-  least sizes is returned, since that promise is the newer.
+- **May placing new lines take over twice as long as it did?** The ticket on five faults wants them
+  rightly placed, and no steered call twice as slow. Where those clash, placing wins. From a coarse
+  start with few labels, the wrong answer took 0.2 seconds on 2 million cells, and the right one
+  takes 1.2. Sparse labels that cut across the kinds can cost as much, and gain nothing.
 
 ## Rules that must always hold
 They hold for a steered answer too.
@@ -32,6 +24,10 @@ They hold for a steered answer too.
    as many groups as labels.
 8. No side has more groups than its limit.
 9. No group that's returned has fewer members than its side's least size.
+10. Where the kinds are plain and each has its own held label, new lines get their own kind's label,
+    however unevenly the kinds are labelled.
+11. Whatever the order of the lines, a start with a label for each takes memory in proportion to the
+    table and its beginning blocks.
 
 ## Other rules that a user would notice
 - Row groups are numbered from the most filled cells to the fewest. Each column group is placed by

@@ -103,3 +103,6 @@ all are right, at 646.18 bits.
    bits. Joining a with b, and the two kinds of 10 rows, gives 1,435.51 and keeps as many kinds
    apart. Of 575 tables with too many kinds on both sides, 63 were over 5% longer than the best way
    of joining kinds. With too many on one side, 19 of 1,184 were, by up to 39%.
+
+## Since those reviews
+The ticket "Five faults in steering" had both bugs fixed, and settled all five questions.
