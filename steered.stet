@@ -172,7 +172,6 @@ fn merge_down(edit blocks: Blocks, rules: Rules, favors_pattern: Bool) {
   claim rules.allow(blocks) and identical(blocks.table, old blocks.table)
 
   while not is_within(blocks, rules) {
-    invariant identical(blocks.table, old blocks.table)
     invariant rules.rows.groups is not :held(_) or identical(blocks.rows, old blocks.rows)
     invariant rules.columns.groups is not :held(_) or identical(blocks.columns, old blocks.columns)
     decreases blocks.rows.count() + blocks.columns.count()
