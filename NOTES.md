@@ -1,58 +1,41 @@
 # Notes
 
-## Open questions about the spec
-- **How small can a kind be, and still count as plain?** New lines of plain kinds have to get their
-  own label, but they also choose by the groups' densities, and those only differ once the other
-  side is divided. So a kind is taken to be plain if dividing the other side for it shortens the
-  description. Two kinds of three rows by five columns, among twenty, may not, and then their new
-  lines can all get one of the two labels.
-- **May placing new lines take over twice as long as it did?** The ticket on five faults wants them
-  rightly placed, and no steered call twice as slow. Where those clash, placing wins. From a coarse
-  start with few labels, the wrong answer took 0.2 seconds on 2 million cells, and the right one
-  takes 1.2. Sparse labels that cut across the kinds can cost as much, and gain nothing.
-
 ## Rules that must always hold
-They hold for a steered answer too.
+They hold with or without steering.
 1. Every row and every column is in exactly one group, and no group is empty.
 2. A block's count is the number of filled cells in it, so the counts add up to the table's.
 3. A split is kept only if it shortens the total description, with the groups' own cost included.
+   One that doesn't is never kept, even if later ones would make up for it.
 4. The display order shows every row and column once, with each group's members side by side.
 5. A cell that's reported as surprising really does break its block's pattern, and no cell that's
    left out is more surprising.
-6. The table is the one that I gave: no filled cell is lost, invented or counted twice.
+6. The table is the one that the caller gave: no filled cell is lost, invented or counted twice.
 7. On a held side, two labelled lines share a group exactly when they share a label, and there are
    as many groups as labels.
-8. No side has more groups than its limit.
-9. No group that's returned has fewer members than its side's least size.
-10. Where the kinds are plain and each has its own held label, new lines get their own kind's label,
-    however unevenly the kinds are labelled.
-11. Whatever the order of the lines, a start with a label for each takes memory in proportion to the
+8. No side has more groups than its limit, or a group with fewer members than its least size.
+9. Where the kinds are plain and each has its own held label, new lines get their own kind's label,
+   however unevenly the kinds are labelled. A kind is plain if dividing the other side for it
+   shortens the description. Placing new lines rightly comes before speed.
+10. Whatever the order of the lines, a start with a label for each takes memory in proportion to the
     table and its beginning blocks.
 
 ## Other rules that a user would notice
 - Row groups are numbered from the most filled cells to the fewest. Each column group is placed by
   the row group in which it's densest, or by the earliest of those if several are equal. Column
   groups that are placed by the same row group go from the densest to the sparsest, and a group of
-  empty columns is last.
-- In a tie, the group with the earlier first member comes first. Within a group, members keep their
-  order.
-- Surprises that tie are listed by row and then by column.
-- A block that's exactly half full has no pattern to break, so it has no surprises.
+  empty columns is last. In a tie, the group with the earlier first member comes first.
 - A table may have no rows or no columns, and then has no groups on that side.
-- If splitting the most mixed group doesn't help, the next most mixed is tried. A split that doesn't
-  pay is never kept, even if later ones would make up for it.
-- Regrouping goes on while it saves anything, however little.
+- If splitting the most mixed group doesn't help, the next most mixed is tried.
 - On a held side, the lines with no label are first placed by the labelled lines alone, and then
-  regrouped along with them. So one new line's group can depend on the other new lines.
-- A second placing is tried only if a held group has missed over a quarter as many lines as it has,
-  and the other side isn't held with every line labelled.
-- If a new line fits several held groups equally well, it joins the one whose label comes first in
-  the list.
+  regrouped along with them, so one new line's group can depend on the others. A line that fits
+  several held groups equally well joins the one whose label comes first in the list.
+- New lines are placed a second time only if a held group has missed over a quarter as many lines as
+  it has, and the other side isn't held with every line labelled.
 - A held side's lines with no label don't count as a group, against its limit or the 10 million
   blocks. A start's do count toward the blocks.
 - If steering has several faults, the rows' is reported before the columns', and too many blocks
   last.
-- Under limits on both sides, keeping the kinds apart is worth a slightly longer description. The
-  same goes when least sizes make both sides shrink.
+- When limits or least sizes make both sides shrink, keeping the kinds apart is worth a slightly
+  longer description.
 - Groups that are too small are filled up one at a time, and each takes the earliest of any lines
   that cost the same to move.
