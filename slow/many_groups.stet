@@ -3,8 +3,7 @@
 
 import cocluster { Cell, Table, cluster }
 import random
-
-data Wrong { what: Text }
+import /support/checks { check }
 
 // Each row is one of these kinds, as when tests share a list of the features that they use.
 fn repeated_rows(kinds: Int, repeats: Int) -> Table {
@@ -38,7 +37,7 @@ fn seconds_for(name: Str, table: Table, least_blocks: Int) -> F64 {
   seconds = (Clock.monotonic() - start).float_seconds()
   (height, width) = (found.rows().count(), found.columns().count())
   Console.print("{name}: {height} x {width} groups in {seconds.to_fixed(1)} s")
-  if height * width < least_blocks { fail Wrong { what: "{name}: too few groups were found" } }
+  check(height * width >= least_blocks, "{name}: at least {least_blocks} blocks are found")
   seconds
 }
 
@@ -48,8 +47,6 @@ fn main() {
     table = repeated_rows(kinds, repeats)
     rows = seconds_for("{kinds} kinds of row", table, 50 * kinds)
     columns = seconds_for("{kinds} kinds of column", turned(table), 50 * kinds)
-    if max(rows, columns) > limit {
-      fail Wrong { what: "that's over six times as long as noise" }
-    }
+    check(max(rows, columns) <= limit, "it takes at most six times as long as noise")
   }
 }

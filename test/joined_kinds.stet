@@ -4,8 +4,7 @@
 
 import cocluster { Cell, Steering, Table, cluster_with }
 import random
-
-data Wrong { what: Text }
+import /support/checks { check }
 
 const tables_per_case = 1000
 
@@ -147,7 +146,5 @@ fn main() {
     if 200 * far > tables_per_case or worst > 20.0 { is_near = false }
   }
 
-  if not is_near {
-    fail Wrong { what: "at most 1 answer in 200 is over 5% longer, and none 20%" }
-  }
+  check(is_near, "at most 1 answer in 200 is over 5% longer, and none 20%")
 }

@@ -1,32 +1,8 @@
 // Runs tables of a real size, where sides and areas are far beyond what the other tests reach.
 
 import cocluster { Cell, Table, cluster }
-import random
-
-data Wrong { what: Text }
-
-fn check(is_right: Bool, what: Str) {
-  if not is_right { fail Wrong { what } }
-}
-
-// Row r mostly fills the columns that have the same remainder as it does.
-fn planted_blocks_are_recovered() {
-  var rng = random.new(1), cells = List<Cell>()
-  for row in 0..100_000 {
-    for _ in 0..20 {
-      kind = if rng.chance(0.1) { rng.below(20) } else { row % 20 }
-      cells.push(Cell { row, column: rng.below(2500) * 20 + kind })
-    }
-  }
-
-  found = cluster(Table.new(100_000, 50_000, cells))
-  for grouping in [found.rows(), found.columns()] {
-    check(grouping.count() == 20, "there are 20 groups")
-    for line, group in grouping.group_of {
-      check(group == grouping.group_of[line % 20], "each line is with its kind")
-    }
-  }
-}
+import /support/checks { check, check_groups_are_kinds }
+import /support/kinds { twenty_kinds }
 
 fn long_sides_hold_a_few_cells() {
   side = 10_000_000
@@ -38,6 +14,6 @@ fn long_sides_hold_a_few_cells() {
 }
 
 fn main() {
-  planted_blocks_are_recovered()
+  check_groups_are_kinds(cluster(twenty_kinds()), 20)
   long_sides_hold_a_few_cells()
 }

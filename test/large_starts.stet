@@ -2,8 +2,7 @@
 
 import cocluster { Cell, Steering, Table, cluster_with }
 import random
-
-data Wrong { what: Text }
+import /support/checks { check, check_groups_are_kinds }
 
 fn each_apart(line_count: Int) -> Steering {
   Steering { labels: :start(List.filled_by(line_count, line => some(Int(line)))) }
@@ -27,24 +26,14 @@ fn finds_kinds(width: Int, kinds: Int, filled: Int, is_turned: Bool) -> Text {
     cluster_with(Table.new(100_000, width, cells), each_apart(100_000))
   }
 
-  for grouping in [found.rows(), found.columns()] {
-    if grouping.count() != kinds { fail Wrong { what: "there's a group for each kind" } }
-    for line, group in grouping.group_of {
-      if group != grouping.group_of[line % kinds] {
-        fail Wrong { what: "each line is with its kind" }
-      }
-    }
-  }
-
+  check_groups_are_kinds(found, kinds)
   found.length().bits().to_fixed(2)
 }
 
 fn main() {
   for is_turned in [false, true] {
     bits = finds_kinds(width: 80, kinds: 4, filled: 20, is_turned)
-    if bits != "200540.34" {
-      fail Wrong { what: "four full blocks take 200540.34 bits, and not {bits}" }
-    }
+    check(bits == "200540.34", "four full blocks take 200540.34 bits, and not {bits}")
   }
 
   _ = finds_kinds(width: 1000, kinds: 10, filled: 50, is_turned: false)

@@ -1,26 +1,8 @@
 // Steers tables of a real size, and runs the most blocks that labels can begin with.
 
-import cocluster { Cell, Steering, Table, cluster_with }
-import random
-
-data Wrong { what: Text }
-
-fn check(is_right: Bool, what: Str) {
-  if not is_right { fail Wrong { what } }
-}
-
-// Row r mostly fills the columns that have the same remainder as it does.
-fn twenty_kinds() -> Table {
-  var rng = random.new(1), cells = List<Cell>()
-  for row in 0..100_000 {
-    for _ in 0..20 {
-      kind = if rng.chance(0.1) { rng.below(20) } else { row % 20 }
-      cells.push(Cell { row, column: rng.below(2500) * 20 + kind })
-    }
-  }
-
-  Table.new(100_000, 50_000, cells)
-}
+import cocluster { Steering, Table, cluster_with }
+import /support/checks { Wrong, check }
+import /support/kinds { twenty_kinds }
 
 // Holds the first `labelled` lines, each by its number modulo `count`.
 fn held(line_count: Int, labelled: Int, count: Int) -> Steering {
