@@ -1,20 +1,12 @@
 import ./labellings { Labelling }
-import ./samples { cut, drawn }
+import ./samples { cut }
+import ./support/kinds { in_runs, table_by_kinds }
 
 // Row kinds of 8, 10, 24 and 9 fill the first 20 columns, all 35, the last 15 and none.
 fn four_kinds() -> Blocks {
-  rows = List.filled(8, 0) + List.filled(10, 1) + List.filled(24, 2) + List.filled(9, 3)
-  table = drawn(
-    rows.map(
-      kind => [
-        "####################...............",
-        "###################################",
-        "....................###############",
-        "...................................",
-      ][kind]
-    )
-  )
-  cut(table, rows, List.filled(20, 0) + List.filled(15, 1))
+  (rows, columns) = (in_runs([8, 10, 24, 9]), in_runs([20, 15]))
+  picture = ["#.", "##", ".#", ".."]
+  cut(table_by_kinds(rows, columns, (r, c) => picture[r][c] == '#'), rows, columns)
 }
 
 test "a dearer merge is made where it saves making a second" {

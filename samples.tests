@@ -1,20 +1,14 @@
-// Tables for the other tests.
+// Tables and blocks for the modules' own tests.
 
 import random
 import ./blocks { Blocks }
 import ./groupings { Grouping }
+import ./support/kinds { shuffled, table_by_kinds, table_of }
 import ./tables { Cell, Table }
 
 // Makes a table from a picture, with a string for each row and a # for each filled cell.
 pub fn drawn(picture: [Str]) -> Table {
-  var cells = List<Cell>()
-  for row, line in picture {
-    for column, mark in line.bytes {
-      if mark == '#' { cells.push(Cell { row, column }) }
-    }
-  }
-
-  Table.new(picture.size, picture[0].size, cells) catch e { panic("{e}") }
+  table_of(picture.size, picture[0].size, (row, column) => picture[row][column] == '#')
 }
 
 // Cuts a table into blocks, given a label for each row and each column.
@@ -29,16 +23,10 @@ pub data Planted { table: Table, rows: List<Int>, columns: List<Int> }
 
 // Makes shuffled groups of the given sizes, and fills each block's cells with the given chance.
 pub fn plant(seed: Int, heights: [Int], widths: [Int], chance: fn(Int, Int) -> F64) -> Planted {
-  var rng = random.new(seed), cells = List<Cell>()
-  rows = shuffled_labels(edit rng, heights)
-  columns = shuffled_labels(edit rng, widths)
-  for row, row_group in rows {
-    for column, column_group in columns {
-      if rng.chance(chance(row_group, column_group)) { cells.push(Cell { row, column }) }
-    }
-  }
-
-  table = Table.new(rows.size, columns.size, cells) catch e { panic("{e}") }
+  var rng = random.new(seed)
+  rows = shuffled(edit rng, heights)
+  columns = shuffled(edit rng, widths)
+  table = table_by_kinds(rows, columns, (r, c) => rng.chance(chance(r, c)))
   Planted { table, rows, columns }
 }
 
@@ -77,13 +65,6 @@ pub fn Market.share_told_apart(self, rows: Grouping) -> F64 {
   var counts = List.filled(rows.count(), List.filled(@shops, 0))
   for row, group in rows.group_of { counts[group][row % @shops] += 1 }
   F64(counts.sum(by_shop => by_shop.max() else panic("there's a shop"))) / F64(rows.group_of.size)
-}
-
-fn shuffled_labels(edit rng: random.Rng, sizes: [Int]) -> List<Int> {
-  var labels = List<Int>()
-  for label, size in sizes { labels.grow_by(size, label) }
-  rng.shuffle(edit labels)
-  labels
 }
 
 // Says whether two lists of labels make the same groups, whatever their numbers.

@@ -4,6 +4,37 @@
 import cocluster { Cell, Table }
 import random
 
+// Asks about each cell in turn, row by row.
+pub fn table_of(height: Int, width: Int, is_filled: fn(Int, Int) -> Bool) -> Table {
+  var cells = List<Cell>()
+  for row in 0..height {
+    for column in 0..width {
+      if is_filled(row, column) { cells.push(Cell { row, column }) }
+    }
+  }
+
+  Table.new(height, width, cells) catch e { panic("{e}") }
+}
+
+// Takes each line's kind, and asks about each cell by the kinds of its row and its column.
+pub fn table_by_kinds(rows: [Int], columns: [Int], is_filled: fn(Int, Int) -> Bool) -> Table {
+  table_of(rows.size, columns.size, (row, column) => is_filled(rows[row], columns[column]))
+}
+
+// Lists each line's kind, given how many lines each has.
+pub fn in_runs(sizes: [Int]) -> List<Int> {
+  var kinds = List<Int>()
+  for kind, size in sizes { kinds.grow_by(size, kind) }
+  kinds
+}
+
+// The same, in a random order.
+pub fn shuffled(edit rng: random.Rng, sizes: [Int]) -> List<Int> {
+  var kinds = in_runs(sizes)
+  rng.shuffle(edit kinds)
+  kinds
+}
+
 // Row r mostly fills the columns that have the same remainder as it does, with 2 million in all.
 pub fn twenty_kinds() -> Table {
   var rng = random.new(1), cells = List<Cell>()

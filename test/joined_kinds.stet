@@ -2,9 +2,10 @@
 // joining their kinds, which it finds by trying every way. README.md gives the figures that it
 // prints.
 
-import cocluster { Cell, Steering, Table, cluster_with }
+import cocluster { Steering, Table, cluster_with }
 import random
 import /support/checks { check }
+import /support/kinds { shuffled, table_by_kinds }
 
 const tables_per_case = 1000
 
@@ -39,23 +40,9 @@ fn random_steering(edit rng: random.Rng, sizes: [Int], ask: Ask) -> Steering {
   steering
 }
 
-fn shuffled_lines(edit rng: random.Rng, sizes: [Int]) -> List<Int> {
-  var kinds = List<Int>()
-  for kind, size in sizes { kinds.grow_by(size, kind) }
-  rng.shuffle(edit kinds)
-  kinds
-}
-
 fn Kinds.table(self, edit rng: random.Rng) -> Table {
-  (rows, columns) = (shuffled_lines(edit rng, @heights), shuffled_lines(edit rng, @widths))
-  var cells = List<Cell>()
-  for row, row_kind in rows {
-    for column, column_kind in columns {
-      if @is_full[row_kind][column_kind] { cells.push(Cell { row, column }) }
-    }
-  }
-
-  Table.new(rows.size, columns.size, cells)
+  (rows, columns) = (shuffled(edit rng, @heights), shuffled(edit rng, @widths))
+  table_by_kinds(rows, columns, (r, c) => @is_full[r][c])
 }
 
 // Each kind's group, and each group's number of lines.

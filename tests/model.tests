@@ -2,6 +2,7 @@
 
 import cocluster { Cell, Clustering, Grouping, Steering, Table, cluster, cluster_with }
 import random
+import /support/kinds { table_of }
 
 type Side = Int where 1 <= it <= 24
 type Kinds = Int where 1 <= it <= 4
@@ -19,18 +20,9 @@ fn random_grid(seed: Int, height: Side, width: Side, kinds: Kinds, noise: Noise)
   })
 }
 
-fn cluster_grid(grid: Grid) -> Clustering { cluster(table_of(grid)) }
+fn as_table(grid: Grid) -> Table { table_of(grid.size, grid[0].size, (r, c) => grid[r][c]) }
 
-fn table_of(grid: Grid) -> Table {
-  var cells = List<Cell>()
-  for row, line in grid {
-    for column, is_filled in line {
-      if is_filled { cells.push(Cell { row, column }) }
-    }
-  }
-
-  Table.new(grid.size, grid[0].size, cells) catch e { panic("{e}") }
-}
+fn cluster_grid(grid: Grid) -> Clustering { cluster(as_table(grid)) }
 
 // The values of all the cells in one block.
 fn block_cells(
@@ -205,7 +197,7 @@ fn random_steering(edit rng: random.Rng, lines: Grid) -> Steering {
 }
 
 fn Trial.answer(self) -> Clustering {
-  cluster_with(table_of(@grid), @rows, @columns) catch e { panic("{e}") }
+  cluster_with(as_table(@grid), @rows, @columns) catch e { panic("{e}") }
 }
 
 fn expect_obeyed(steering: Steering, grouping: Grouping, group_labels: List<Int>?) {
@@ -270,7 +262,7 @@ fn groups(found: Clustering) -> (List<Int>, List<Int>) {
 
 test "with no steering, the groups are the usual ones" (seed: Int) {
   grid = random_trial(seed).grid
-  expect groups(cluster_with(table_of(grid))) == groups(cluster_grid(grid))
+  expect groups(cluster_with(as_table(grid))) == groups(cluster_grid(grid))
 }
 
 test "limits that the answer already meets don't change it" (seed: Int) {
@@ -318,7 +310,7 @@ test "a least size is refused just when no groups could meet it" (seed: Int) {
   for least_size in 0..=trial.grid.size + 1 {
     rows = Steering { ..trial.rows, least_size }
     can_be_met = 1 <= least_size <= trial.grid.size and can_reach(rows, least_size)
-    found = cluster_with(table_of(trial.grid), rows, trial.columns) catch _ {
+    found = cluster_with(as_table(trial.grid), rows, trial.columns) catch _ {
       expect not can_be_met
       continue
     }

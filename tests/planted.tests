@@ -2,31 +2,18 @@
 
 import cocluster { Cell, Steering, Table, cluster_with }
 import random
+import /support/kinds { shuffled, table_by_kinds }
 
-// Gives each line a kind, in shuffled order. Each kind has from 10 to `most` lines.
-fn random_kinds(edit rng: random.Rng, count: Int, most: Int) -> List<Int> {
-  var kinds = List<Int>()
-  for kind in 0..count { kinds.grow_by(10 + rng.below(most - 9), kind) }
-  rng.shuffle(edit kinds)
-  kinds
+// Each kind has from 10 to `most` lines.
+fn random_sizes(edit rng: random.Rng, count: Int, most: Int) -> List<Int> {
+  List.filled_by(count, _ => 10 + rng.below(most - 9))
 }
 
 // Says which blocks are full. Each kind has one of its own, and in half of the tables it may have
 // some of the earlier kinds' too, so no two kinds are alike on either side.
-fn random_pattern(edit rng: random.Rng, count: Int) -> List<List<Bool>> {
+fn random_full_blocks(edit rng: random.Rng, count: Int) -> List<List<Bool>> {
   overlap = if rng.chance(0.5) { 0.0 } else { 0.5 }
   List.filled_by(count, r => List.filled_by(count, c => r == c or (c < r and rng.chance(overlap))))
-}
-
-fn table_of(rows: [Int], columns: [Int], is_full: fn(Int, Int) -> Bool) -> Table {
-  var cells = List<Cell>()
-  for row, row_kind in rows {
-    for column, column_kind in columns {
-      if is_full(row_kind, column_kind) { cells.push(Cell { row, column }) }
-    }
-  }
-
-  Table.new(rows.size, columns.size, cells) catch e { panic("{e}") }
 }
 
 // Holds the lines by kind. Each kind has a label on one line, two, five or all of them.
@@ -46,8 +33,9 @@ type OtherSide = unsteered | coarse_start | arbitrary_start | held
 test "new lines get their own kind's label, however unevenly plain kinds are labelled" (seed: Int) {
   var rng = random.new(seed)
   count = 2 + rng.below(5)
-  (own, crossing) = (random_kinds(edit rng, count, 30), random_kinds(edit rng, count, 15))
-  is_full = random_pattern(edit rng, count)
+  own = shuffled(edit rng, random_sizes(edit rng, count, 30))
+  crossing = shuffled(edit rng, random_sizes(edit rng, count, 15))
+  is_full = random_full_blocks(edit rng, count)
   held = unevenly_held(edit rng, own, count)
   other = match each(OtherSide.all) {
     :unsteered => Steering {}
@@ -58,9 +46,9 @@ test "new lines get their own kind's label, however unevenly plain kinds are lab
 
   holds_rows = rng.chance(0.5)
   found = if holds_rows {
-    cluster_with(table_of(own, crossing, (r, c) => is_full[r][c]), held, other)
+    cluster_with(table_by_kinds(own, crossing, (r, c) => is_full[r][c]), held, other)
   } else {
-    cluster_with(table_of(crossing, own, (r, c) => is_full[c][r]), other, held)
+    cluster_with(table_by_kinds(crossing, own, (r, c) => is_full[c][r]), other, held)
   }
 
   grouping = if holds_rows { found.rows() } else { found.columns() }

@@ -4,17 +4,7 @@ import cocluster {
   Axis, Cell, Clustering, Grouping, Steering, SteeringError, Table, cluster, cluster_with,
 }
 import random
-
-fn table_of(height: Int, width: Int, is_filled: fn(Int, Int) -> Bool) -> Table {
-  var cells = List<Cell>()
-  for row in 0..height {
-    for column in 0..width {
-      if is_filled(row, column) { cells.push(Cell { row, column }) }
-    }
-  }
-
-  Table.new(height, width, cells) catch e { panic("{e}") }
-}
+import /support/kinds { in_runs, table_by_kinds, table_of }
 
 // Even rows fill the even columns and odd rows the odd ones, apart from one stray cell.
 fn is_in_table_a(row: Int, column: Int) -> Bool { row % 2 == column % 2 or (row, column) == (2, 5) }
@@ -141,7 +131,7 @@ test "limits of two merge the two smaller blocks, even from a start with three" 
   blocks = List.filled_by(18, line => some(block_of(line)))
   two = each(at_most(2), Steering { ..start(blocks), limit: 2 })
   found = cluster_with(three_blocks(), two, two)
-  halves = List.filled(8, 0) + List.filled(10, 1)
+  halves = in_runs([8, 10])
   expect found.rows().group_of == halves and found.columns().group_of == halves
   expect bits(found) == "174.43"
 }
@@ -251,7 +241,7 @@ test "a shop's new customers join their own kind, with uneven labels or a start 
 
 test "a new line goes by the groups' present densities, even where another choice is shorter" {
   // Ten rows fill the first 10 columns, one fills the next 30, and the new row fills the last 30.
-  kinds = List.filled(10, 0) + List.filled(30, 1) + List.filled(30, 2)
+  kinds = in_runs([10, 30, 30])
   table = table_of(12, 70, (r, c) => kinds[c] == max(r - 9, 0))
   (labelled, columns) = (List.filled(10, some(0)) + [some(1)], held(kinds.map(kind => some(kind))))
   found = cluster_with(table, held(labelled + [none]), columns)
@@ -314,7 +304,7 @@ test "a block that's too small joins the next, whichever way that's asked for" {
   )
 
   found = cluster_with(three_blocks(), rows, columns)
-  halves = List.filled(8, 0) + List.filled(10, 1)
+  halves = in_runs([8, 10])
   expect found.rows().group_of == halves and found.columns().group_of == halves
   expect bits(found) == "174.43"
   expect found.surprises(1).map(each => (each.cell.row, each.cell.column, each.is_filled))
@@ -397,17 +387,9 @@ test "a shop's kinds stay apart when its products only just have their least siz
   }
 }
 
-// Lists each line's kind, given how many lines each has.
-fn in_runs(sizes: [Int]) -> List<Int> {
-  var kinds = List<Int>()
-  for kind, size in sizes { kinds.grow_by(size, kind) }
-  kinds
-}
-
 // Full or empty blocks of these heights and widths, with a # in the picture for each full one.
 fn blocks_of(heights: [Int], widths: [Int], picture: [Str]) -> Table {
-  (rows, columns) = (in_runs(heights), in_runs(widths))
-  table_of(rows.size, columns.size, (r, c) => picture[rows[r]][columns[c]] == '#')
+  table_by_kinds(in_runs(heights), in_runs(widths), (r, c) => picture[r][c] == '#')
 }
 
 test "limits on both sides join the kinds that cost least to join" {
