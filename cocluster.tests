@@ -1,4 +1,5 @@
 import ./samples { Market, drawn, plant }
+import ./support/kinds { share_told_apart }
 
 test "a shuffled table is sorted into its blocks" {
   found = cluster(drawn([
@@ -45,10 +46,10 @@ test "two shops that share nothing are told apart, though each customer buys onl
   market = Market { shops: 2, customers: 5000, products: 5000, basket: 3 }
   found = cluster(market.sales(1))
   expect found.rows().count() == 2 and found.columns().count() == 2
-  expect market.share_told_apart(found.rows()) > 0.99
+  expect share_told_apart(found.rows(), market.shops) > 0.99
 }
 
 test "twenty shops that share nothing are told apart, though each has its best-sellers" {
   market = Market { shops: 20, customers: 500, products: 200, basket: 3, skew: 3.0 }
-  expect market.share_told_apart(cluster(market.sales(1)).rows()) > 0.95
+  expect share_told_apart(cluster(market.sales(1)).rows(), market.shops) > 0.95
 }

@@ -60,13 +60,6 @@ pub fn Market.sales(self, seed: Int) -> Table {
   Table.new(@shops * @customers, @shops * @products, cells) catch e { panic("{e}") }
 }
 
-// The share of the customers who are in a group where their own shop is the commonest.
-pub fn Market.share_told_apart(self, rows: Grouping) -> F64 {
-  var counts = List.filled(rows.count(), List.filled(@shops, 0))
-  for row, group in rows.group_of { counts[group][row % @shops] += 1 }
-  F64(counts.sum(by_shop => by_shop.max() else panic("there's a shop"))) / F64(rows.group_of.size)
-}
-
 // Says whether two lists of labels make the same groups, whatever their numbers.
 pub fn same_groups(a: [Int], b: [Int]) -> Bool {
   a.map(label => a.find(label)) == b.map(label => b.find(label))

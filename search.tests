@@ -1,6 +1,7 @@
 import ./labellings { Labelling }
 import ./rules { Rule }
 import ./samples { Market, Planted, cut, drawn, plant, same_groups }
+import ./support/kinds { share_told_apart }
 import ./tables { Cell, Table }
 
 fn searched(table: Table) -> Blocks {
@@ -123,7 +124,7 @@ test "shops are told apart in a sparse table" (seed: u8, shops: Shops, basket: B
   // If customers wander, part of a shop can end up with another, and no one split pays to free it.
   (wandering, least) = each((0.0, 0.95), (0.02, 0.9))
   market = Market { shops, customers: 600, products: 600, basket, wandering }
-  expect market.share_told_apart(searched(market.sales(seed)).rows) > least
+  expect share_told_apart(searched(market.sales(seed)).rows, market.shops) > least
 }
 
 type ManyShops = Int where 5 <= it <= 10
@@ -135,7 +136,7 @@ test "shops are told apart however their sales are skewed" (
   skew: Skew,
 ) {
   market = Market { shops, customers: 300, products: 100, basket: 3, skew: F64(skew) }
-  expect market.share_told_apart(searched(market.sales(seed)).rows) > 0.95
+  expect share_told_apart(searched(market.sales(seed)).rows, market.shops) > 0.95
 }
 
 fn holding(axis: Axis, labels: [Int?]) -> Rules {

@@ -1,4 +1,5 @@
 import ./samples { Market, cut, drawn, plant, same_groups }
+import ./support/kinds { share_told_apart }
 import ./tables { Cell, Table }
 
 test "scores are cut at their main gap" {
@@ -108,7 +109,7 @@ test "a wide pattern isn't drawn to a busy column, and a narrow one is" {
   reach = each(Reach.all)
   pattern = strongest_pattern(strip, reach) else panic("no pattern")
   halves = cut_in_two(pattern.rows) else panic("no halves")
-  expect (market.share_told_apart(halves) > 0.9) == (reach is :wide)
+  expect (share_told_apart(halves, market.shops) > 0.9) == (reach is :wide)
 }
 
 test "several groups are divided at once, and each keeps its number" {

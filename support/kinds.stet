@@ -1,7 +1,7 @@
 // Makes tables for the tests and the scripts. A "kind" is a true group of rows or columns, which a
 // table is made from and the search should find.
 
-import cocluster { Cell, Table }
+import cocluster { Cell, Grouping, Table }
 import random
 
 // Asks about each cell in turn, row by row.
@@ -46,4 +46,37 @@ pub fn twenty_kinds() -> Table {
   }
 
   Table.new(100_000, 50_000, cells) catch e { panic("{e}") }
+}
+
+// Each kind has this many customers and products, and a line's kind is its number modulo `kinds`.
+pub data Shop { kinds: Int = 10, customers: Int = 500, products: Int = 100 }
+
+// A quarter of the customers buy four times as much as the rest, nine times in ten of their own
+// kind, and a kind's nth product has a weight of 1/n.
+pub fn Shop.sales(self, edit rng: random.Rng) -> Table {
+  var cells = List<Cell>(), running_weights = List<F64>(), total = 0.0
+  for n in 1..=@products {
+    total += 1.0 / F64(n)
+    running_weights.push(total)
+  }
+
+  for row in 0..@kinds * @customers {
+    for _ in 0..if row / @kinds % 4 == 0 { 20 } else { 5 } {
+      kind = if rng.chance(0.1) { rng.below(@kinds) } else { row % @kinds }
+      drawn = rng.float() * total
+      rank = running_weights.partition_point(each => each < drawn)
+      cells.push(Cell { row, column: rank * @kinds + kind })
+    }
+  }
+
+  Table.new(@kinds * @customers, @kinds * @products, cells) catch e { panic("{e}") }
+}
+
+// The share of the lines that are in a group whose commonest kind is their own. A line's kind is
+// its number modulo `kinds`.
+pub fn share_told_apart(grouping: Grouping, kinds: Int) -> F64 {
+  var counts = List.filled(grouping.count(), List.filled(kinds, 0))
+  for line, group in grouping.group_of { counts[group][line % kinds] += 1 }
+  told_apart = counts.sum(by_kind => by_kind.max() else panic("there are kinds"))
+  F64(told_apart) / F64(grouping.group_of.size)
 }

@@ -1,8 +1,8 @@
 // Steers tables that are drawn from known kinds, and compares the answer with those kinds.
 
-import cocluster { Cell, Steering, Table, cluster_with }
+import cocluster { Steering, cluster_with }
 import random
-import /support/kinds { shuffled, table_by_kinds }
+import /support/kinds { Shop, shuffled, table_by_kinds }
 
 // Each kind has from 10 to `most` lines.
 fn random_sizes(edit rng: random.Rng, count: Int, most: Int) -> List<Int> {
@@ -57,21 +57,6 @@ test "new lines get their own kind's label, however unevenly plain kinds are lab
   expect grouping.group_of.map(group => label_of[group]) == own
 }
 
-// A line's kind is its number modulo `count`. A quarter of the customers buy four times as much as
-// the rest, nine times in ten of their own kind, and a kind's first products sell best.
-fn random_shop(edit rng: random.Rng, count: Int, customers: Int, products: Int) -> Table {
-  var cells = List<Cell>()
-  for row in 0..count * customers {
-    for _ in 0..if row / count % 4 == 0 { 20 } else { 5 } {
-      kind = if rng.chance(0.1) { rng.below(count) } else { row % count }
-      rank = F64(products + 1).pow(rng.float()).floor().to_int() else panic("it's finite")
-      cells.push(Cell { row, column: (rank - 1) * count + kind })
-    }
-  }
-
-  Table.new(count * customers, count * products, cells) catch e { panic("{e}") }
-}
-
 fn held_by_kind(count: Int, members: Int) -> Steering {
   Steering { labels: :held(List.filled_by(count * members, line => some(line % count))) }
 }
@@ -80,7 +65,7 @@ test "least sizes that the kinds only just meet give an answer about as short as
   set_time_limit(120s)
   var rng = random.new(each(0..40))
   (count, customers, products) = (3 + rng.below(4), 150 + rng.below(100), 30 + rng.below(20))
-  table = random_shop(edit rng, count, customers, products)
+  table = Shop { kinds: count, customers, products }.sales(edit rng)
   rows = each(Steering { least_size: customers - rng.below(2) }, Steering {})
   found = cluster_with(table, rows, Steering { least_size: products - rng.below(2) })
   kinds = cluster_with(table, held_by_kind(count, customers), held_by_kind(count, products))

@@ -4,7 +4,7 @@ import cocluster {
   Axis, Cell, Clustering, Grouping, Steering, SteeringError, Table, cluster, cluster_with,
 }
 import random
-import /support/kinds { in_runs, table_by_kinds, table_of }
+import /support/kinds { Shop, in_runs, share_told_apart, table_by_kinds, table_of }
 
 // Even rows fill the even columns and odd rows the odd ones, apart from one stray cell.
 fn is_in_table_a(row: Int, column: Int) -> Bool { row % 2 == column % 2 or (row, column) == (2, 5) }
@@ -141,41 +141,17 @@ test "a limit on one side can leave the other with nothing to divide" {
   expect found.rows().count() == 1 and found.columns().count() == 1 and bits(found) == "315.24"
 }
 
-// A line's kind is its number modulo `kinds`. A quarter of the customers buy four times as much as
-// the rest, nine times in ten of their own kind, and a kind's nth product has a weight of 1/n.
+// A shop with 500 customers and 100 products of each kind.
 fn shop(seed: Int, kinds: Int = 10) -> Table {
-  var rng = random.new(seed), cells = List<Cell>(), running_weights = List<F64>(), total = 0.0
-  for n in 1..=100 {
-    total += 1.0 / F64(n)
-    running_weights.push(total)
-  }
-
-  for row in 0..500 * kinds {
-    for _ in 0..if row / kinds % 4 == 0 { 20 } else { 5 } {
-      kind = if rng.chance(0.1) { rng.below(kinds) } else { row % kinds }
-      drawn = rng.float() * total
-      cells.push(Cell {
-        row,
-        column: kinds * running_weights.partition_point(each => each < drawn) + kind,
-      })
-    }
-  }
-
-  Table.new(500 * kinds, 100 * kinds, cells) catch e { panic("{e}") }
-}
-
-// How many customers, or products, are in a group whose commonest kind is their own.
-fn told_apart(grouping: Grouping, kinds: Int = 10) -> Int {
-  var counts = List.filled(grouping.count(), List.filled(kinds, 0))
-  for line, group in grouping.group_of { counts[group][line % kinds] += 1 }
-  counts.sum(by_kind => by_kind.max() else panic("there are kinds"))
+  var rng = random.new(seed)
+  Shop { kinds }.sales(edit rng)
 }
 
 test "a shop's ten kinds of customer are found within a limit of ten" {
   set_time_limit(120s)
   columns = each(at_most(10), Steering {})
   found = cluster_with(shop(each(0..3)), at_most(10), columns)
-  expect found.rows().count() == 10 and told_apart(found.rows()) >= 4750
+  expect found.rows().count() == 10 and share_told_apart(found.rows(), 10) >= 0.95
   expect (found.columns().count() <= 10) == (columns.limit is not none)
 }
 
@@ -322,7 +298,7 @@ test "a least size of over half a side leaves one block" {
 test "a shop's kinds of customer stay apart when its heavy buyers are too few for a group" {
   set_time_limit(120s)
   found = cluster_with(shop(each(0..3)), at_least(200))
-  expect found.rows().sizes.all(size => size >= 200) and told_apart(found.rows()) >= 4750
+  expect found.rows().sizes.all(size => size >= 200) and share_told_apart(found.rows(), 10) >= 0.95
 }
 
 test "a held group reaches its least size with lines that have no label" {
@@ -374,14 +350,15 @@ test "a split that still pays once its smaller half is filled up is kept" {
 test "a shop's kinds are found even if each has just the least size" {
   set_time_limit(120s)
   found = cluster_with(shop(each(0..3)), at_least(500))
-  expect found.rows().sizes == List.filled(10, 500) and told_apart(found.rows()) >= 4750
+  expect found.rows().sizes == List.filled(10, 500) and share_told_apart(found.rows(), 10) >= 0.95
 }
 
 test "a shop's kinds stay apart when its products only just have their least size" {
   set_time_limit(120s)
   rows = each(at_least(500), Steering {})
   found = cluster_with(shop(each(0..5)), rows, at_least(100))
-  expect told_apart(found.rows()) >= 4750 and told_apart(found.columns()) >= 950
+  expect share_told_apart(found.rows(), 10) >= 0.95
+    and share_told_apart(found.columns(), 10) >= 0.95
   if rows.least_size is not none {
     expect found.rows().count() == 10 and found.columns().count() == 10
   }
@@ -410,5 +387,5 @@ test "a limit with a least size joins whole kinds, where that's shorter than par
 test "limits on both sides keep a shop's kinds apart, even where mixing them is a little shorter" {
   set_time_limit(120s)
   found = cluster_with(shop(each(0..12), kinds: 4), at_most(4), at_most(4))
-  expect told_apart(found.rows(), kinds: 4) >= 1900
+  expect share_told_apart(found.rows(), 4) >= 0.95
 }
