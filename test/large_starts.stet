@@ -1,12 +1,9 @@
 // Starts large tables from a label for each line, where the kinds take turns.
 
-import cocluster { Cell, Steering, Table, cluster_with }
+import cocluster { Cell, Table, cluster_with }
 import random
 import /support/checks { check, check_groups_are_kinds }
-
-fn each_apart(line_count: Int) -> Steering {
-  Steering { labels: :start(List.filled_by(line_count, line => some(Int(line)))) }
-}
+import /support/steerings { each_apart }
 
 // Runs 100,000 rows by `width` columns, or the same on its side. A line's kind is its number modulo
 // `kinds`, and each row fills a random `filled` of its kind's columns. Returns the length.

@@ -1,25 +1,16 @@
 // Steers tables of a real size, and runs the most blocks that labels can begin with.
 
-import cocluster { Steering, Table, cluster_with }
+import cocluster { Axis, Steering, Table, cluster_with }
 import /support/checks { Wrong, check }
 import /support/kinds { twenty_kinds }
-
-// Holds the first `labelled` lines, each by its number modulo `count`.
-fn held(line_count: Int, labelled: Int, count: Int) -> Steering {
-  labels =
-    List.filled_by(line_count, line => if line < labelled { some(line % count) } else { none })
-  Steering { labels: :held(labels) }
-}
+import /support/steerings { held_by_kind, labels_given }
 
 fn new_lines_join_their_kinds(table: Table) {
-  found = cluster_with(table, held(100_000, 90_000, 20), held(50_000, 45_000, 20))
-  for (grouping, labels) in [
-    (found.rows(), found.row_labels),
-    (found.columns(), found.column_labels),
-  ] {
-    label_of = labels else fail Wrong { what: "a held side has labels" }
-    for line, group in grouping.group_of {
-      check(label_of[group] == line % 20, "each line is with its kind")
+  rows = held_by_kind(100_000, 20, new_lines: 10_000)
+  found = cluster_with(table, rows, held_by_kind(50_000, 20, new_lines: 5000))
+  for side in Axis.all {
+    for line, label in labels_given(found, side) {
+      check(label == line % 20, "each line is with its kind")
     }
   }
 }
@@ -58,12 +49,13 @@ fn least_sizes_are_met(table: Table) {
 
 fn ten_million_blocks_are_measured(table: Table) {
   // The columns with no label don't count as a group.
-  found = cluster_with(table, held(100_000, 100_000, 10_000), held(50_000, 49_999, 1000))
+  found =
+    cluster_with(table, held_by_kind(100_000, 10_000), held_by_kind(50_000, 1000, new_lines: 1))
   check(found.rows().count() == 10_000 and found.columns().count() == 1000, "the groups are held")
   _ = cluster_with(
     table,
-    held(100_000, 100_000, 10_001),
-    held(50_000, 50_000, 1000),
+    held_by_kind(100_000, 10_001),
+    held_by_kind(50_000, 1000),
   ) catch :too_many_blocks(_, _) {
     return
   }

@@ -3,6 +3,7 @@
 import cocluster { Steering, cluster_with }
 import random
 import /support/kinds { Shop, shuffled, table_by_kinds }
+import /support/steerings { at_least, held, held_by_kind, labels_given, start }
 
 // Each kind has from 10 to `most` lines.
 fn random_sizes(edit rng: random.Rng, count: Int, most: Int) -> List<Int> {
@@ -25,7 +26,7 @@ fn unevenly_held(edit rng: random.Rng, kinds: [Int], count: Int) -> Steering {
     left[kind] -= 1
   }
 
-  Steering { labels: :held(labels) }
+  held(labels)
 }
 
 type OtherSide = unsteered | coarse_start | arbitrary_start | held
@@ -36,29 +37,22 @@ test "new lines get their own kind's label, however unevenly plain kinds are lab
   own = shuffled(edit rng, random_sizes(edit rng, count, 30))
   crossing = shuffled(edit rng, random_sizes(edit rng, count, 15))
   is_full = random_full_blocks(edit rng, count)
-  held = unevenly_held(edit rng, own, count)
+  uneven = unevenly_held(edit rng, own, count)
   other = match each(OtherSide.all) {
     :unsteered => Steering {}
-    :coarse_start => Steering { labels: :start(crossing.map(kind => some(kind / 2))) }
-    :arbitrary_start => Steering { labels: :start(crossing.map(_ => some(Int(rng.below(3))))) }
+    :coarse_start => start(crossing.map(kind => some(kind / 2)))
+    :arbitrary_start => start(crossing.map(_ => some(Int(rng.below(3)))))
     :held => unevenly_held(edit rng, crossing, count)
   }
 
   holds_rows = rng.chance(0.5)
   found = if holds_rows {
-    cluster_with(table_by_kinds(own, crossing, (r, c) => is_full[r][c]), held, other)
+    cluster_with(table_by_kinds(own, crossing, (r, c) => is_full[r][c]), uneven, other)
   } else {
-    cluster_with(table_by_kinds(crossing, own, (r, c) => is_full[c][r]), other, held)
+    cluster_with(table_by_kinds(crossing, own, (r, c) => is_full[c][r]), other, uneven)
   }
 
-  grouping = if holds_rows { found.rows() } else { found.columns() }
-  label_of =
-    (if holds_rows { found.row_labels } else { found.column_labels }) else panic("it's held")
-  expect grouping.group_of.map(group => label_of[group]) == own
-}
-
-fn held_by_kind(count: Int, members: Int) -> Steering {
-  Steering { labels: :held(List.filled_by(count * members, line => some(line % count))) }
+  expect labels_given(found, if holds_rows { :rows } else { :columns }) == own
 }
 
 test "least sizes that the kinds only just meet give an answer about as short as the kinds" {
@@ -66,9 +60,13 @@ test "least sizes that the kinds only just meet give an answer about as short as
   var rng = random.new(each(0..40))
   (count, customers, products) = (3 + rng.below(4), 150 + rng.below(100), 30 + rng.below(20))
   table = Shop { kinds: count, customers, products }.sales(edit rng)
-  rows = each(Steering { least_size: customers - rng.below(2) }, Steering {})
-  found = cluster_with(table, rows, Steering { least_size: products - rng.below(2) })
-  kinds = cluster_with(table, held_by_kind(count, customers), held_by_kind(count, products))
+  rows = each(at_least(customers - rng.below(2)), Steering {})
+  found = cluster_with(table, rows, at_least(products - rng.below(2)))
+  kinds = cluster_with(
+    table,
+    held_by_kind(table.row_count, count),
+    held_by_kind(table.column_count, count),
+  )
 
   // A few lines that fit two kinds about equally may be in the other.
   expect found.length().bits() <= 1.002 * kinds.length().bits()

@@ -5,19 +5,12 @@ import cocluster {
 }
 import random
 import /support/kinds { Shop, in_runs, share_told_apart, table_by_kinds, table_of }
+import /support/steerings { at_least, at_most, each_apart, held, held_by_kind, labels_given, start }
 
 // Even rows fill the even columns and odd rows the odd ones, apart from one stray cell.
 fn is_in_table_a(row: Int, column: Int) -> Bool { row % 2 == column % 2 or (row, column) == (2, 5) }
 
 fn table_a() -> Table { table_of(8, 6, is_in_table_a) }
-
-fn start(take labels: List<Int?>) -> Steering { Steering { labels: :start(labels) } }
-
-fn held(take labels: List<Int?>) -> Steering { Steering { labels: :held(labels) } }
-
-fn at_most(limit: Int) -> Steering { Steering { limit } }
-
-fn at_least(least_size: Int) -> Steering { Steering { least_size } }
 
 fn bits(found: Clustering) -> Text { found.length().bits().to_fixed(2) }
 
@@ -48,7 +41,7 @@ test "a start's lines with no label begin as one more group" {
 test "a start that no one step improves is dropped if it's longer than one block" {
   // Any two lines differ in half their cells, so it costs more to merge them than it saves.
   table = table_of(32, 32, (r, c) => u32(r & c).count_ones() % 2 == 1)
-  lines = start(List.filled_by(32, line => some(Int(line))))
+  lines = each_apart(32)
   found = cluster_with(table, lines, lines)
   expect is_same(found, cluster(table))
 }
@@ -112,7 +105,7 @@ test "a held side with no label at all is refused" {
 test "a start with a label for each of 50,000 alike lines is thinned out" {
   // Over a billion pairs of these rows are worth merging, which is too many to list.
   table = table_of(50_000, 2, (r, c) => r % 2 == c)
-  found = cluster_with(table, start(List.filled_by(50_000, line => some(Int(line)))))
+  found = cluster_with(table, each_apart(50_000))
   expect found.length().bits() <= found.ungrouped_length.bits() and found.rows().count() <= 2
 }
 
@@ -158,23 +151,10 @@ test "a shop's ten kinds of customer are found within a limit of ten" {
 test "a shop's new customers join their own kind, whether most have labels or few do" {
   set_time_limit(120s)
   labelled = each(50, 250, 4500)
-  rows = held(List.filled_by(5000, row => if row < labelled { some(row % 10) } else { none }))
-  found = cluster_with(shop(1), rows)
-  labels = found.row_labels else panic("the rows are held")
-  placed = List.filled_by(5000, row => labels[found.rows().group_of[row]] == row % 10)
+  found = cluster_with(shop(1), held_by_kind(5000, 10, new_lines: 5000 - labelled))
+  given = labels_given(found, :rows)
+  placed = List.filled_by(5000, row => given[row] == row % 10)
   expect 100 * placed[labelled..].count(is_right => is_right) >= 98 * (5000 - labelled)
-}
-
-// The label that each line of a held side ends up with.
-fn labels_given(found: Clustering, side: Axis) -> List<Int> {
-  (grouping, labels) = if side is :rows {
-    (found.rows(), found.row_labels)
-  } else {
-    (found.columns(), found.column_labels)
-  }
-
-  label_of = labels else panic("the side is held")
-  grouping.group_of.map(group => label_of[group])
 }
 
 test "copies of a group's only labelled line get its label" {
@@ -255,7 +235,7 @@ test "a list of the wrong length is refused" {
 }
 
 test "labels that would begin with over 10 million blocks are refused" {
-  lines = start(List.filled_by(4000, line => some(Int(line))))
+  lines = each_apart(4000)
   expect cluster_with(Table.new(4000, 4000, []), lines, lines) fails :too_many_blocks(4000, 4000)
 }
 
