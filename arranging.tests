@@ -1,4 +1,5 @@
-import ./samples { cut, drawn, plant, same_groups }
+import ./samples { cut, drawn, plant }
+import ./support/kinds { same_groups }
 
 type Label = Int where 0 <= it < 4
 

@@ -1,5 +1,5 @@
 import ./samples { Market, drawn, plant }
-import ./support/kinds { share_told_apart }
+import ./support/kinds { share_told_apart, table_of }
 
 test "a shuffled table is sorted into its blocks" {
   found = cluster(drawn([
@@ -23,10 +23,25 @@ test "a shuffled table is sorted into its blocks" {
   expect found.surprises(5).map(each => (each.cell.row, each.cell.column)) == [(4, 7)]
 }
 
+test "the fullest block is shown first, and the empty lines last" {
+  found = cluster(table_of(16, 15, (r, c) => (2 <= r <= 7 and 3 <= c <= 7) or (r >= 8 and c >= 8)))
+  expect found.rows().display_order() == [8, 9, 10, 11, 12, 13, 14, 15, 2, 3, 4, 5, 6, 7, 0, 1]
+  expect found.columns().display_order() == [8, 9, 10, 11, 12, 13, 14, 3, 4, 5, 6, 7, 0, 1, 2]
+  expect found.rows().count() == 3 and found.columns().count() == 3
+  expect found.length().bits().to_fixed(2) == "108.70" and found.surprises(9).is_empty()
+}
+
 test "a table with no rows or no columns has no groups on that side" {
   (rows, columns) = each((0, 0), (0, 3), (3, 0))
   found = cluster(Table.new(rows, columns, []))
   expect found.rows().count() == min(rows, 1) and found.columns().count() == min(columns, 1)
+}
+
+test "a table with no rows still has a length, and an order for its columns" {
+  found = cluster(Table.new(0, 3, []))
+  expect found.length().bits().to_fixed(2) == "1.00"
+  expect found.columns().display_order() == [0, 1, 2] and found.surprises(9).is_empty()
+  expect cluster(Table.new(0, 0, [])).length().bits().to_fixed(2) == "0.00"
 }
 
 test "an empty or a full table is one block" {

@@ -59,8 +59,3 @@ pub fn Market.sales(self, seed: Int) -> Table {
 
   Table.new(@shops * @customers, @shops * @products, cells) catch e { panic("{e}") }
 }
-
-// Says whether two lists of labels make the same groups, whatever their numbers.
-pub fn same_groups(a: [Int], b: [Int]) -> Bool {
-  a.map(label => a.find(label)) == b.map(label => b.find(label))
-}

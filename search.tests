@@ -1,7 +1,7 @@
 import ./labellings { Labelling }
 import ./rules { Rule }
-import ./samples { Market, Planted, cut, drawn, plant, same_groups }
-import ./support/kinds { share_told_apart }
+import ./samples { Market, Planted, cut, drawn, plant }
+import ./support/kinds { same_groups, share_told_apart }
 import ./tables { Cell, Table }
 
 fn searched(table: Table) -> Blocks {

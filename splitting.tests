@@ -1,5 +1,5 @@
-import ./samples { Market, cut, drawn, plant, same_groups }
-import ./support/kinds { share_told_apart }
+import ./samples { Market, cut, drawn, plant }
+import ./support/kinds { same_groups, share_told_apart }
 import ./tables { Cell, Table }
 
 test "scores are cut at their main gap" {

@@ -1,4 +1,5 @@
-import ./samples { cut, plant, same_groups }
+import ./samples { cut, plant }
+import ./support/kinds { same_groups }
 import ./tables { Cell, Table }
 
 // Each row is a group, and fills the `width` columns of its kind, which are a group too.

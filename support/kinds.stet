@@ -80,3 +80,8 @@ pub fn share_told_apart(grouping: Grouping, kinds: Int) -> F64 {
   told_apart = counts.sum(by_kind => by_kind.max() else panic("there are kinds"))
   F64(told_apart) / F64(grouping.group_of.size)
 }
+
+// Says whether two lists of labels make the same groups, whatever their numbers.
+pub fn same_groups(a: [Int], b: [Int]) -> Bool {
+  a.map(label => a.find(label)) == b.map(label => b.find(label))
+}

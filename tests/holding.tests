@@ -43,6 +43,19 @@ test "a new row joins the held group that it's most like" {
     == [(8, 5, false), (2, 5, true)]
 }
 
+test "a new row and a new column are placed in one call" {
+  table = table_of(9, 7, (r, c) => {
+    if r == 8 { c is 1 | 3 | 6 } else if c == 6 { r is 1 | 3 | 5 } else { is_in_table_a(r, c) }
+  })
+
+  rows = held([7, -3, 7, -3, 7, -3, 7, -3, none])
+  found = cluster_with(table, rows, held([9, 2, 9, 2, 9, 2, none]))
+  expect labels_given(found, :rows)[8] == -3 and labels_given(found, :columns)[6] == 2
+  expect bits(found) == "57.92"
+  expect found.surprises(9).map(each => (each.cell.row, each.cell.column, each.is_filled))
+    == [(2, 5, true), (7, 6, false), (8, 5, false)]
+}
+
 test "a new row that fits two held groups equally well joins the one that's listed first" {
   table = table_of(3, 2, (r, c) => r == c)
   (first, second) = each((4, 9), (9, 4))

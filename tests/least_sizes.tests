@@ -1,8 +1,8 @@
 // Gives a side's groups a least size, with or without a limit, through the package's public calls.
 
 import cocluster { Steering, Table, cluster, cluster_with }
-import /support/kinds { in_runs, share_told_apart }
-import /support/steerings { at_least, at_most, held, start }
+import /support/kinds { in_runs, same_groups, share_told_apart }
+import /support/steerings { at_least, at_most, each_apart, held, start }
 import ./helpers { bits, block_of, blocks_of, is_same, shop, table_a, three_blocks }
 
 test "least sizes that the usual answer meets change nothing" {
@@ -53,6 +53,12 @@ test "a split that still pays once its smaller half is filled up is kept" {
   expect found.length().bits() < found.ungrouped_length.bits()
 }
 
+test "a block that's one row short takes the earliest row that can be spared" {
+  found = cluster_with(blocks_of([11, 10, 9], [10, 10, 10], ["#..", ".#.", "..#"]), at_least(10))
+  expect same_groups(found.rows().group_of, [2] + in_runs([10, 10, 9]))
+  expect same_groups(found.columns().group_of, in_runs([10, 10, 10])) and bits(found) == "275.62"
+}
+
 test "a held group reaches its least size with lines that have no label" {
   // Only rows 3 and 5 would join row 1 by themselves.
   labels = held([7, -3, 7, none, 7, none, none, 7])
@@ -68,6 +74,13 @@ test "a limit with a least size joins whole kinds, where that's shorter than par
   found = cluster_with(table, Steering { limit: 3, least_size: 10 })
   expect bits(found) == "521.54"
   expect found.rows().group_of == in_runs([8, 10, 24, 9]).map(kind => [2, 1, 0, 2][kind])
+}
+
+test "whole kinds of column are joined too, from a start with a label for each" {
+  table = blocks_of([20, 15], [8, 10, 24, 9], ["##..", ".##."])
+  found = cluster_with(table, columns: Steering { ..each_apart(51), limit: 3, least_size: 10 })
+  expect same_groups(found.columns().group_of, in_runs([8, 10, 24, 9]).map(kind => kind % 3))
+  expect found.columns().sizes.sorted() == [10, 17, 24] and bits(found) == "521.54"
 }
 
 test "a shop's kinds of customer stay apart when its heavy buyers are too few for a group" {

@@ -1,8 +1,8 @@
 // Limits how many groups a side has, through the package's public calls.
 
-import cocluster { Steering, cluster, cluster_with }
-import /support/kinds { in_runs, share_told_apart }
-import /support/steerings { at_most, start }
+import cocluster { Steering, Table, cluster, cluster_with }
+import /support/kinds { in_runs, same_groups, share_told_apart }
+import /support/steerings { at_most, held, start }
 import ./helpers { bits, block_of, blocks_of, is_same, shop, three_blocks }
 
 test "limits that the usual answer meets change nothing" {
@@ -25,12 +25,21 @@ test "a limit on one side can leave the other with nothing to divide" {
   expect found.rows().count() == 1 and found.columns().count() == 1 and bits(found) == "315.24"
 }
 
+fn table_g() -> Table {
+  blocks_of([10, 100, 30, 10], [20, 10, 20, 30], [".##.", "..##", "####", "#..."])
+}
+
 test "limits on both sides join the kinds that cost least to join" {
-  table = blocks_of([10, 100, 30, 10], [20, 10, 20, 30], [".##.", "..##", "####", "#..."])
-  found = cluster_with(table, at_most(3), at_most(3))
+  found = cluster_with(table_g(), at_most(3), at_most(3))
   expect bits(found) == "1435.51"
   expect found.rows().group_of == in_runs([10, 100, 30, 10]).map(kind => [2, 0, 1, 2][kind])
   expect found.columns().members(found.columns().group_of[0]) == List.filled_by(30, at => Int(at))
+}
+
+test "a limit joins the kinds that cost least to join, with the other side held" {
+  rows = held(in_runs([10, 100, 30, 10]).map(kind => some(kind)))
+  found = cluster_with(table_g(), rows, at_most(2))
+  expect same_groups(found.columns().group_of, in_runs([30, 50])) and bits(found) == "1432.63"
 }
 
 test "a shop's ten kinds of customer are found within a limit of ten" {

@@ -67,3 +67,19 @@ test "held groups that can't all reach their least size are refused" {
   expect "{SteeringError.held_too_small(:columns, 1, 3)}"
     == "the columns are held in groups that can't all reach their least size of 3, which would take 1 more with no label"
 }
+
+test "the rows' fault is reported before the columns'" {
+  rows = start([0, 1, 0, 1, 0, 1, 0])
+  expect cluster_with(table_a(), rows, at_most(0)) fails :wrong_length(:rows, 7, 8)
+}
+
+test "a start's lines with no label count toward the blocks, and that fault is reported last" {
+  (table, rows) = (Table.new(4000, 2501, []), each_apart(4000))
+  columns = start(List.filled_by(2500, column => some(Int(column))) + [none])
+  expect cluster_with(table, rows, columns) fails :too_many_blocks(4000, 2501)
+  expect "{SteeringError.too_many_blocks(4000, 2501)}"
+    == "the labels would begin with 4000 row groups by 2501 column groups, which is over 10000000 blocks"
+
+  also_bad = Steering { ..columns, least_size: 0 }
+  expect cluster_with(table, rows, also_bad) fails :bad_least_size(:columns, 0)
+}
