@@ -56,18 +56,19 @@ Way is Counted {
 type Step { way: Int, axis: Axis, merge: Merge, length: Int }
 
 // Returns the shortest way that's found of joining these groups to meet the rules, if it's shorter
-// than `to_beat`. With very many groups to join, none is looked for.
+// than `to_beat`. With very many groups to join, none is looked for. Held groups are never joined,
+// so they have to have their least size already.
 internal fn join_within(kinds: Blocks, rules: Rules, to_beat: Int) -> Blocks? {
   claim if result is some(blocks) { identical(blocks.table, kinds.table) }
-  claim if result is some(blocks) and rules.are_met_where_held(kinds) {
-    rules.are_met_where_held(blocks)
+  claim if result is some(blocks) and rules.need_only_merges(kinds) {
+    rules.need_only_merges(blocks)
   }
 
   way = try best_way(kinds, rules, to_beat)
   Blocks.of(
     kinds.table,
-    if rules.rows.groups is :held(_) { kinds.rows } else { joined(kinds.rows, way.rows) },
-    if rules.columns.groups is :held(_) {
+    if rules.rows.freedom is :held(_) { kinds.rows } else { joined(kinds.rows, way.rows) },
+    if rules.columns.freedom is :held(_) {
       kinds.columns
     } else {
       joined(kinds.columns, way.columns)
@@ -84,8 +85,7 @@ fn best_way(kinds: Blocks, rules: Rules, to_beat: Int) -> Way? {
     var steps = List<Step>()
     for at, way in ways {
       length = Length.of(way.heights, way.widths, way.filled).total()
-      is_done = rules.rows.excess(way.heights) == 0 and rules.columns.excess(way.widths) == 0
-      if is_done and length < shortest { (best, shortest) = (way, length) }
+      if rules.are_in_bounds(way) and length < shortest { (best, shortest) = (way, length) }
       for axis in Axis.all {
         for merge in next_merges(way, axis, rules.on(axis)) {
           steps.push(Step { way: at, axis, merge, length: length - merge.saving })
@@ -112,8 +112,8 @@ fn ways_per_round(kinds: Blocks, rules: Rules) -> Int {
 
 // A side that already meets its rule makes only the merges that pay.
 fn next_merges(way: Way, axis: Axis, rule: Rule) -> List<Merge> {
-  if rule.groups is :held(_) { return [] }
-  if rule.excess(way.sizes(axis)) == 0 { return worthwhile_merges(way, axis) }
+  if rule.freedom is :held(_) { return [] }
+  if rule.is_in_bounds(way.sizes(axis)) { return worthwhile_merges(way, axis) }
   needed_merges(way, axis, rule.least_size)
 }
 

@@ -23,8 +23,8 @@ test "a side that meets its rule makes the merges that then pay, unless it's hel
   kinds = four_kinds()
   is_held = each(false, true)
   rules = Rules {
-    rows: if is_held { Rule { groups: :held(Labelling.of_groups(kinds.rows)) } } else { Rule {} },
-    columns: Rule { groups: :limited(1) },
+    rows: if is_held { Rule { freedom: :held(Labelling.of_groups(kinds.rows)) } } else { Rule {} },
+    columns: Rule { freedom: :limited(1) },
   }
 
   found = join_within(kinds, rules, Int.max_value()) else panic("there's a way")

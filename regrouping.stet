@@ -3,7 +3,7 @@
 import ./blocks { Blocks, total_length }
 import ./groupings { Grouping, tally }
 import ./labellings { Labelling, keeps_every_group, keeps_places }
-import ./rules { Groups, Rule, Rules }
+import ./rules { Freedom, Rule, Rules }
 import ./tables { Axis }
 
 // Regroups the rows and the columns in turn, until neither shortens the description.
@@ -107,7 +107,7 @@ fn hold_back(edit labels: List<Int>, blocks: Blocks, axis: Axis, least_size: Int
 // there from groups that can spare them. There have to be enough that may move.
 internal fn fill_up(edit blocks: Blocks, axis: Axis, rule: Rule) {
   claim every size in blocks.grouping(axis).sizes { size >= rule.least_size }
-  claim if rule.groups.allow((old blocks).grouping(axis)) { rule.allows(blocks.grouping(axis)) }
+  claim if rule.freedom.allows((old blocks).grouping(axis)) { rule.allows(blocks.grouping(axis)) }
   claim if rule.allows((old blocks).grouping(axis)) { identical(blocks, old blocks) }
   claim identical(blocks.grouping(axis.other), (old blocks).grouping(axis.other))
   claim identical(blocks.table, old blocks.table)
@@ -168,7 +168,7 @@ fn is_cheaper(a: Move, b: Move) -> Bool {
 // one. So the prices are those of the labelled lines alone.
 internal fn place_unlabelled(edit blocks: Blocks, axis: Axis, labelling: Labelling) {
   proved require keeps_places(blocks.grouping(axis).group_of, labelling)
-  claim Groups.held(labelling).allow(blocks.grouping(axis))
+  claim Freedom.held(labelling).allows(blocks.grouping(axis))
   claim identical(blocks.grouping(axis.other), (old blocks).grouping(axis.other))
   claim identical(blocks.table, old blocks.table)
   claim if (old blocks).grouping(axis).count() == labelling.label_count {
@@ -176,7 +176,7 @@ internal fn place_unlabelled(edit blocks: Blocks, axis: Axis, labelling: Labelli
   }
 
   if blocks.grouping(axis).count() == labelling.label_count { return }
-  labels = cheapest_groups(blocks, axis, Rule { groups: :held(labelling) })
+  labels = cheapest_groups(blocks, axis, Rule { freedom: :held(labelling) })
   proof keeps_every_group(labels, labelling)
   blocks = blocks.with_grouping(axis, Grouping.of(labels, labelling.label_count))
 }
@@ -225,7 +225,7 @@ fn Prices.of_move(self, blocks: Blocks, axis: Axis, line: Int, from: Int, to: In
 // Returns the cheapest group for each line that may move. In a tie, a line stays where it is, or if
 // it may not, takes the first.
 simd fn cheapest_groups(blocks: Blocks, axis: Axis, rule: Rule = Rule {}) -> List<Int> {
-  claim if rule.groups is :held(labelling)
+  claim if rule.freedom is :held(labelling)
       and keeps_places(blocks.grouping(axis).group_of, labelling) {
     keeps_places(result, labelling)
   }
@@ -233,7 +233,7 @@ simd fn cheapest_groups(blocks: Blocks, axis: Axis, rule: Rule = Rule {}) -> Lis
   prices = Prices.of(blocks, axis)
   lines = blocks.table.lines(axis)
   crossing_of = blocks.grouping(axis.other).group_of
-  choices = if rule.groups is :held(labelling) {
+  choices = if rule.freedom is :held(labelling) {
     labelling.label_count
   } else {
     prices.empty_line.size

@@ -116,7 +116,7 @@ test "on a held side, only the lines with no label are regrouped" {
   // Rows 3 and 7 are both in the wrong group.
   labelling = Labelling.of([0, 0, 0, 1, 1, 1, 1, none])
   var blocks = cut(two_blocks(), [0, 0, 0, 1, 1, 1, 1, 0], [0, 0, 0, 0, 1, 1, 1, 1, 1, 1])
-  expect regroup_once(edit blocks, :rows, Rule { groups: :held(labelling) })
+  expect regroup_once(edit blocks, :rows, Rule { freedom: :held(labelling) })
   expect blocks.rows.group_of == [0, 0, 0, 1, 1, 1, 1, 1]
 }
 
@@ -160,7 +160,7 @@ test "a small group is filled up with the lines that fit it best, from groups th
 test "a held group is filled up only with lines that have no label, the earliest in a tie" {
   labelling = Labelling.of([0, 1, 1, 1, 1, none, none, none])
   var blocks = cut(two_blocks(), [0, 1, 1, 1, 1, 1, 1, 1], [0, 0, 0, 0, 1, 1, 1, 1, 1, 1])
-  fill_up(edit blocks, :rows, Rule { groups: :held(labelling), least_size: 3 })
+  fill_up(edit blocks, :rows, Rule { freedom: :held(labelling), least_size: 3 })
   expect blocks.rows.group_of == [0, 1, 1, 1, 1, 0, 0, 1]
 }
 

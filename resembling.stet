@@ -4,15 +4,15 @@
 import ./blocks { Blocks }
 import ./groupings { Grouping }
 import ./labellings { Labelling, keeps_every_group }
-import ./rules { Groups }
+import ./rules { Freedom }
 import ./tables { Axis }
 
 // Moves each line with no label to the group that it most resembles, if that's clearly more than it
 // resembles its own. Resemblance is the cosine between the line and the sum of a group's labelled
 // lines, so it's 1 for a copy of them all, and 0 if they share no filled cell.
 internal fn by_resemblance(blocks: Blocks, axis: Axis, labelling: Labelling) -> Grouping {
-  proved require Groups.held(labelling).allow(blocks.grouping(axis))
-  claim Groups.held(labelling).allow(result)
+  proved require Freedom.held(labelling).allows(blocks.grouping(axis))
+  claim Freedom.held(labelling).allows(result)
 
   fillers = count_fillers(blocks, axis, labelling)
   var squares = List.filled(labelling.label_count, 0.0)

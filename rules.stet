@@ -1,6 +1,7 @@
-// What the search may do with each side's groups.
+// What the search may do with each side's groups, and every question that's asked about that. A
+// side's "bounds" are its limit and its least size.
 
-import ./blocks { Blocks }
+import ./blocks { Blocks, Counted }
 import ./groupings { Grouping }
 import ./labellings { Labelling, keeps_places }
 import ./tables { Axis, Table }
@@ -11,18 +12,19 @@ internal type Limit = Int where it >= 1
 // The fewest members that a group may have.
 internal type LeastSize = Int where it >= 1
 
-// A held side keeps its labelled lines where they are, and is never split or merged.
-internal type Groups = free | limited(Limit) | held(Labelling)
+// How far the search may change a side's groups. A held side keeps its labelled lines where they
+// are, and is never split or merged.
+internal type Freedom = free | limited(Limit) | held(Labelling)
 
-internal data Rule { groups: Groups = :free, least_size: LeastSize = 1 }
+internal data Rule { freedom: Freedom = :free, least_size: LeastSize = 1 }
 
 internal data Rules { rows: Rule = Rule {}, columns: Rule = Rule {} }
 
 internal spec fn Rule.allows(self, grouping: Grouping) -> Bool {
-  @groups.allow(grouping) and every size in grouping.sizes { size >= @least_size }
+  @freedom.allows(grouping) and every size in grouping.sizes { size >= @least_size }
 }
 
-internal spec fn Groups.allow(self, grouping: Grouping) -> Bool {
+internal spec fn Freedom.allows(self, grouping: Grouping) -> Bool {
   match self {
     :free => true
     :limited(limit) => grouping.sizes.size <= limit
@@ -44,10 +46,13 @@ internal spec fn Rules.allow(self, blocks: Blocks) -> Bool {
   @rows.allows(blocks.rows) and @columns.allows(blocks.columns)
 }
 
-// Each held side meets its rule, whether or not the other does.
-internal spec fn Rules.are_met_where_held(self, blocks: Blocks) -> Bool {
-  (@rows.groups is not :held(_) or @rows.allows(blocks.rows))
-    and (@columns.groups is not :held(_) or @columns.allows(blocks.columns))
+// Each held side has just its labelled groups, though they may be too small.
+internal spec fn Rules.have_labels_kept(self, blocks: Blocks) -> Bool { @unbounded().allow(blocks) }
+
+// Each held side has its least size as well, so merging the other sides' groups can do the rest.
+internal spec fn Rules.need_only_merges(self, blocks: Blocks) -> Bool {
+  (@rows.freedom is not :held(_) or @rows.allows(blocks.rows))
+    and (@columns.freedom is not :held(_) or @columns.allows(blocks.columns))
 }
 
 internal fn Rules.on(self, axis: Axis) -> read Rule {
@@ -65,12 +70,12 @@ internal fn Rules.with_rule(self, axis: Axis, take rule: Rule) -> Rules {
 }
 
 internal fn Rule.lets_move(self, line: Int) -> Bool {
-  @groups is not :held(labelling) or not labelling.is_labelled(line)
+  @freedom is not :held(labelling) or not labelling.is_labelled(line)
 }
 
 // The side is held, and every line has a label.
 internal fn Rule.is_held_in_full(self) -> Bool {
-  @groups is :held(labelling) and labelling.label_count == labelling.grouping.count()
+  @freedom is :held(labelling) and labelling.label_count == labelling.grouping.count()
 }
 
 // Returns how many of the wanted new groups may be added to these.
@@ -80,7 +85,7 @@ internal fn Rule.room_for(self, wanted: Size, grouping: Grouping) -> Size {
     room = min(room, grouping.group_of.size / @least_size - grouping.count())
   }
 
-  match @groups {
+  match @freedom {
     :free => max(room, 0)
     :limited(limit) => max(min(room, limit - grouping.count()), 0)
     :held(_) => 0
@@ -90,18 +95,31 @@ internal fn Rule.room_for(self, wanted: Size, grouping: Grouping) -> Size {
 // How many groups are under the least size.
 internal fn Rule.small_count(self, sizes: [Int]) -> Size { sizes.count(size => size < @least_size) }
 
+// Groups of these sizes meet the limit and the least size. That's all that the search has to ask,
+// since it never moves a held line that has a label.
+internal fn Rule.is_in_bounds(self, sizes: [Int]) -> Bool {
+  (@freedom is not :limited(limit) or sizes.size <= limit) and @small_count(sizes) == 0
+}
+
+internal fn Rules.are_in_bounds(self, blocks: any Counted) -> Bool {
+  @rows.is_in_bounds(blocks.sizes(:rows)) and @columns.is_in_bounds(blocks.sizes(:columns))
+}
+
 // How many groups a side has to lose: those over its limit, or those that are too small if they're
-// more. A held side can't lose any.
+// more. A held side can't lose any, even if it's out of bounds, so it has to be filled up instead.
 internal fn Rule.excess(self, sizes: [Int]) -> Size {
-  match @groups {
+  match @freedom {
     :free => @small_count(sizes)
     :limited(limit) => max(sizes.size - limit, @small_count(sizes))
     :held(_) => 0
   }
 }
 
+// Just the held labels, with no limits or least sizes.
+internal fn Rules.unbounded(self) -> Rules { @without_limits().without_least_sizes() }
+
 internal fn Rules.without_least_sizes(self) -> Rules {
-  Rules { rows: Rule { groups: @rows.groups }, columns: Rule { groups: @columns.groups } }
+  Rules { rows: Rule { freedom: @rows.freedom }, columns: Rule { freedom: @columns.freedom } }
 }
 
 internal fn Rules.without_limits(self) -> Rules {
@@ -109,7 +127,7 @@ internal fn Rules.without_limits(self) -> Rules {
 }
 
 fn Rule.without_limit(self) -> Rule {
-  if @groups is :limited(_) { Rule { least_size: @least_size } } else { self }
+  if @freedom is :limited(_) { Rule { least_size: @least_size } } else { self }
 }
 
 // Lets a group that isn't held be a quarter short of its least size, so long as its side has enough
@@ -119,8 +137,8 @@ internal fn Rules.eased(self, table: Table) -> Rules {
 }
 
 fn Rule.eased(self, line_count: Size) -> Rule {
-  if @groups is :held(_) or line_count == 0 { return self }
+  if @freedom is :held(_) or line_count == 0 { return self }
   var most = line_count / @least_size
-  if @groups is :limited(limit) { most = min(most, limit) }
-  Rule { groups: :limited(most), least_size: @least_size - @least_size / 4 }
+  if @freedom is :limited(limit) { most = min(most, limit) }
+  Rule { freedom: :limited(most), least_size: @least_size - @least_size / 4 }
 }

@@ -54,7 +54,7 @@ internal fn settle(edit blocks: Blocks, rules: Rules = Rules {}) {
           and every done in Axis.all[..at] { not regrouping_helps(start, done, rules.on(done)) })
 
       _ = regroup_once(edit blocks, axis, rules.on(axis))
-      if rules.on(axis).groups is not :held(_) { _ = merge_alike(edit blocks, axis) }
+      if rules.on(axis).freedom is not :held(_) { _ = merge_alike(edit blocks, axis) }
     }
 
     if blocks.length.total() == before { return }
@@ -98,8 +98,8 @@ fn keep_split(edit blocks: Blocks, take split: Blocks, rules: Rules) -> Bool {
 
   claim if result { identical(blocks.table, (old split).table) }
   claim if result
-      and rules.rows.groups.allow((old split).rows)
-      and rules.columns.groups.allow((old split).columns) {
+      and rules.rows.freedom.allows((old split).rows)
+      and rules.columns.freedom.allows((old split).columns) {
     rules.allow(blocks)
   }
 

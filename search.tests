@@ -140,7 +140,7 @@ test "shops are told apart however their sales are skewed" (
 }
 
 fn holding(axis: Axis, labels: [Int?]) -> Rules {
-  rule = Rule { groups: :held(Labelling.of(labels)) }
+  rule = Rule { freedom: :held(Labelling.of(labels)) }
   if axis is :rows { Rules { rows: rule } } else { Rules { columns: rule } }
 }
 
@@ -165,8 +165,8 @@ test "no split takes either side over its limit" {
   (rows, columns) = each((3, 3), (2, 5), (5, 2), (1, 9))
   var blocks = Blocks.whole(Frozen.of(planted.table))
   rules = Rules {
-    rows: Rule { groups: :limited(rows) },
-    columns: Rule { groups: :limited(columns) },
+    rows: Rule { freedom: :limited(rows) },
+    columns: Rule { freedom: :limited(columns) },
   }
 
   shorten(edit blocks, rules)

@@ -17,8 +17,7 @@ const pairs_per_round = 250_000
 
 // Returns the shortest description that's found within the rules.
 internal fn steer(first: Blocks, rules: Rules) -> Blocks {
-  proved require can_begin(first, rules.without_limits().without_least_sizes()),
-    rules.fit(first.table)
+  proved require can_begin(first, rules.unbounded()), rules.fit(first.table)
   claim rules.allow(result) and identical(result.table, first.table)
   claim beats_one_block(result, rules)
   claim if rules.allow(first) and is_all_labelled(rules) {
@@ -26,9 +25,9 @@ internal fn steer(first: Blocks, rules: Rules) -> Blocks {
   }
 
   // Least sizes don't change an answer that already meets them, and after that, nor do limits.
-  unbounded = search_from(first, rules.without_limits().without_least_sizes())
+  unbounded = search_from(first, rules.unbounded())
   limited = bring_within(unbounded, unbounded, first, rules.without_least_sizes())
-  if is_within(limited, rules) { return limited }
+  if rules.are_in_bounds(limited) { return limited }
   sized = bring_within(unbounded, unbounded, first, rules.without_limits())
   bring_within(sized, unbounded, first, rules)
 }
@@ -36,10 +35,9 @@ internal fn steer(first: Blocks, rules: Rules) -> Blocks {
 // Turns the answer under looser rules into one that meets these. If it does already, it's kept.
 // `kinds` is the answer with no limits or least sizes at all.
 fn bring_within(take found: Blocks, kinds: Blocks, first: Blocks, rules: Rules) -> Blocks {
-  proved require can_begin(first, rules.without_limits().without_least_sizes()),
-    rules.fit(first.table)
-  proved require keeps_held(found, rules), identical(found.table, first.table)
-  proved require keeps_held(kinds, rules), identical(kinds.table, first.table)
+  proved require can_begin(first, rules.unbounded()), rules.fit(first.table)
+  proved require rules.have_labels_kept(found), identical(found.table, first.table)
+  proved require rules.have_labels_kept(kinds), identical(kinds.table, first.table)
   proved require beats_one_block(found, rules)
   claim rules.allow(result) and identical(result.table, first.table)
   claim beats_one_block(result, rules)
@@ -49,7 +47,7 @@ fn bring_within(take found: Blocks, kinds: Blocks, first: Blocks, rules: Rules) 
     total_length(result) <= total_length(first)
   }
 
-  if is_within(found, rules) { return found }
+  if rules.are_in_bounds(found) { return found }
 
   // A search that stays within the rules is stuck with its first splits, so it's usually better to
   // go past them and merge. But that can end up longer, even than the first groups, so both are
@@ -65,8 +63,8 @@ fn bring_within(take found: Blocks, kinds: Blocks, first: Blocks, rules: Rules) 
   improve(edit merged, rules)
   within = Blocks.of(
     first.table,
-    if_allowed(first.rows, rules.rows),
-    if_allowed(first.columns, rules.columns),
+    kept_if_in_bounds(first.rows, rules.rows),
+    kept_if_in_bounds(first.columns, rules.columns),
   )
   prove if rules.allow(first) {
     rules.allow(within) and total_length(within) == total_length(first)
@@ -84,7 +82,7 @@ fn bring_within(take found: Blocks, kinds: Blocks, first: Blocks, rules: Rules) 
 // It changes to that answer if it's shorter.
 fn try_filling(edit best: Blocks, take found: Blocks, rules: Rules) {
   proved require rules.allow(best), identical(found.table, best.table), rules.fit(best.table)
-  proved require rules.are_met_where_held(found)
+  proved require rules.need_only_merges(found)
   claim rules.allow(best) and identical(best.table, old best.table)
   claim total_length(best) <= total_length(old best)
 
@@ -105,18 +103,13 @@ fn try_filling(edit best: Blocks, take found: Blocks, rules: Rules) {
 // cells take. Less than that isn't worth the risk of mixing kinds that were kept apart on purpose.
 fn try_joining(edit best: Blocks, take kinds: Blocks, rules: Rules) {
   proved require rules.allow(best), identical(kinds.table, best.table), rules.fit(best.table)
-  proved require keeps_held(kinds, rules)
+  proved require rules.have_labels_kept(kinds)
   claim rules.allow(best) and identical(best.table, old best.table)
   claim total_length(best) <= total_length(old best)
 
   fill_held(edit kinds, rules)
   joined = join_within(kinds, rules, best.length.total() - kinds.length.cells / 50) else return
-  if is_within(joined, rules) and best.keep_if_shorter(joined) { improve(edit best, rules) }
-}
-
-// Each held side has just its labelled groups.
-spec fn keeps_held(blocks: Blocks, rules: Rules) -> Bool {
-  rules.without_limits().without_least_sizes().allow(blocks)
+  if rules.are_in_bounds(joined) and best.keep_if_shorter(joined) { improve(edit best, rules) }
 }
 
 // The rules are met, except that a held side's lines with no label may have yet to be placed.
@@ -125,7 +118,7 @@ internal spec fn can_begin(blocks: Blocks, rules: Rules) -> Bool {
 }
 
 spec fn can_begin_side(grouping: Grouping, rule: Rule) -> Bool {
-  if rule.groups is :held(labelling) {
+  if rule.freedom is :held(labelling) {
     keeps_places(grouping.group_of, labelling)
   } else {
     rule.allows(grouping)
@@ -133,47 +126,38 @@ spec fn can_begin_side(grouping: Grouping, rule: Rule) -> Bool {
 }
 
 internal spec fn is_all_labelled(rules: Rules) -> Bool {
-  (rules.rows.groups is not :held(rows) or rows.label_count == rows.grouping.sizes.size)
-    and (rules.columns.groups is not :held(columns)
+  (rules.rows.freedom is not :held(rows) or rows.label_count == rows.grouping.sizes.size)
+    and (rules.columns.freedom is not :held(columns)
       or columns.label_count == columns.grouping.sizes.size)
 }
 
 // If nothing is held, the description is no longer than that of one block.
 internal spec fn beats_one_block(blocks: Blocks, rules: Rules) -> Bool {
-  rules.rows.groups is :held(_)
-    or rules.columns.groups is :held(_)
+  rules.rows.freedom is :held(_)
+    or rules.columns.freedom is :held(_)
     or total_length(blocks) <= total_length(Blocks.whole(blocks.table))
 }
 
-// Both sides meet their limits and their least sizes.
-fn is_within(blocks: Blocks, rules: Rules) -> Bool {
-  is_side_within(blocks.rows, rules.rows) and is_side_within(blocks.columns, rules.columns)
-}
-
-fn is_side_within(grouping: Grouping, rule: Rule) -> Bool {
-  rule.excess(grouping.sizes) == 0 and rule.small_count(grouping.sizes) == 0
-}
-
-fn if_allowed(grouping: Grouping, rule: Rule) -> Grouping {
+fn kept_if_in_bounds(grouping: Grouping, rule: Rule) -> Grouping {
   claim if rule.allows(grouping) { identical(result, grouping) }
 
-  if rule.excess(grouping.sizes) == 0 { grouping } else { Grouping.whole(grouping.group_of.size) }
+  if rule.is_in_bounds(grouping.sizes) { grouping } else { coarsest(grouping, rule) }
 }
 
 // A held group that's too small can't be merged, so it takes lines that have no label.
 fn fill_held(edit blocks: Blocks, rules: Rules) {
-  if rules.rows.groups is :held(_) { fill_up(edit blocks, :rows, rules.rows) }
-  if rules.columns.groups is :held(_) { fill_up(edit blocks, :columns, rules.columns) }
+  if rules.rows.freedom is :held(_) { fill_up(edit blocks, :rows, rules.rows) }
+  if rules.columns.freedom is :held(_) { fill_up(edit blocks, :columns, rules.columns) }
 }
 
 // Merges groups until both sides are within their limits, and none is too small.
 fn merge_down(edit blocks: Blocks, rules: Rules, favors_pattern: Bool) {
-  proved require rules.are_met_where_held(blocks), rules.fit(blocks.table)
+  proved require rules.need_only_merges(blocks), rules.fit(blocks.table)
   claim rules.allow(blocks) and identical(blocks.table, old blocks.table)
 
-  while not is_within(blocks, rules) {
-    invariant rules.rows.groups is not :held(_) or identical(blocks.rows, old blocks.rows)
-    invariant rules.columns.groups is not :held(_) or identical(blocks.columns, old blocks.columns)
+  while not rules.are_in_bounds(blocks) {
+    invariant rules.rows.freedom is not :held(_) or identical(blocks.rows, old blocks.rows)
+    invariant rules.columns.freedom is not :held(_) or identical(blocks.columns, old blocks.columns)
     decreases blocks.rows.count() + blocks.columns.count()
 
     rows = rules.rows.excess(blocks.rows.sizes)
@@ -204,8 +188,11 @@ fn search_from(take first: Blocks, rules: Rules) -> Blocks {
 
   var blocks = first
   fit_other_side(edit blocks, if blocks.rows.count() > 1 { :rows } else { :columns }, rules)
-  if rules.rows.groups is :held(labelling) { place_unlabelled(edit blocks, :rows, labelling) }
-  if rules.columns.groups is :held(labelling) { place_unlabelled(edit blocks, :columns, labelling) }
+  if rules.rows.freedom is :held(labelling) { place_unlabelled(edit blocks, :rows, labelling) }
+  if rules.columns.freedom is :held(labelling) {
+    place_unlabelled(edit blocks, :columns, labelling)
+  }
+
   fill_held(edit blocks, rules)
   thin_out(edit blocks, rules)
   improve(edit blocks, rules)
@@ -244,12 +231,16 @@ fn place_again(edit blocks: Blocks, rules: Rules) {
 fn guess(blocks: Blocks, axis: Axis, rule: Rule) -> Grouping {
   proved require rule.allows(blocks.grouping(axis))
 
-  :held(labelling) = rule.groups else return blocks.grouping(axis)
+  :held(labelling) = rule.freedom else return blocks.grouping(axis)
   by_resemblance(blocks, axis, labelling)
 }
 
 fn still_if_held(grouping: Grouping, rule: Rule) -> Rule {
-  if rule.groups is :held(_) { Rule { groups: :held(Labelling.of_groups(grouping)) } } else { rule }
+  if rule.freedom is :held(_) {
+    Rule { freedom: :held(Labelling.of_groups(grouping)) }
+  } else {
+    rule
+  }
 }
 
 // If only this side is divided, searches the other with this one held still. Against a single
@@ -263,14 +254,14 @@ fn fit_other_side(edit blocks: Blocks, axis: Axis, rules: Rules) {
   }
 
   if blocks.grouping(axis).count() < 2 or blocks.grouping(axis.other).count() != 1 { return }
-  if rules.on(axis.other).groups is :held(_) { return }
-  if rules.on(axis).groups is :held(labelling) and labelling.is_mostly_unlabelled() {
+  if rules.on(axis.other).freedom is :held(_) { return }
+  if rules.on(axis).freedom is :held(labelling) and labelling.is_mostly_unlabelled() {
     // A few labelled lines may not pay for any split, so all of the lines are searched afresh.
     var unsteered = Blocks.whole(blocks.table)
     shorten(edit unsteered, rules.with_rule(axis, Rule {}))
     blocks = blocks.with_grouping(axis.other, unsteered.grouping(axis.other))
   } else {
-    still = Rule { groups: :held(Labelling.of_groups(blocks.grouping(axis))) }
+    still = Rule { freedom: :held(Labelling.of_groups(blocks.grouping(axis))) }
     shorten(edit blocks, rules.with_rule(axis, still))
   }
 }
@@ -293,7 +284,7 @@ fn thin_out(edit blocks: Blocks, rules: Rules, pairs: Size = pairs_per_round) {
 
 fn merge_nearby(edit blocks: Blocks, axis: Axis, rule: Rule, pairs: Size) -> Bool {
   count = blocks.grouping(axis).count()
-  if rule.groups is :held(_) or count * count <= pairs { return false }
+  if rule.freedom is :held(_) or count * count <= pairs { return false }
 
   // In the caller's order, alike groups may never be near each other, as when kinds take turns.
   var sorted = blocks.with_grouping(axis, by_densities(blocks, axis))
@@ -309,14 +300,18 @@ fn improve(edit blocks: Blocks, rules: Rules) {
 
   settle(edit blocks, rules)
   shorten(edit blocks, rules)
-  plain =
-    Blocks.of(blocks.table, fewest(blocks.rows, rules.rows), fewest(blocks.columns, rules.columns))
+  plain = Blocks.of(
+    blocks.table,
+    coarsest(blocks.rows, rules.rows),
+    coarsest(blocks.columns, rules.columns),
+  )
   if blocks.keep_if_shorter(plain) {
     settle(edit blocks, rules)
     shorten(edit blocks, rules)
   }
 }
 
-fn fewest(grouping: Grouping, rule: Rule) -> Grouping {
-  if rule.groups is :held(_) { grouping } else { Grouping.whole(grouping.group_of.size) }
+// As few groups as the rule lets the side have: its held ones, or else just one.
+fn coarsest(grouping: Grouping, rule: Rule) -> Grouping {
+  if rule.freedom is :held(_) { grouping } else { Grouping.whole(grouping.group_of.size) }
 }

@@ -48,7 +48,7 @@ test "thinning brings all of a kind's copies together, in whatever order they co
   if axis is :columns { blocks = turned(blocks) }
 
   // The other side is held, or a kind with one line wouldn't pay for its crossing group.
-  still = Rule { groups: :held(Labelling.of_groups(blocks.grouping(axis.other))) }
+  still = Rule { freedom: :held(Labelling.of_groups(blocks.grouping(axis.other))) }
   thin_out(edit blocks, Rules {}.with_rule(axis.other, still), pairs: 1)
   expect same_groups(blocks.grouping(axis).group_of, kinds)
 }

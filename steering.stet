@@ -143,7 +143,7 @@ internal fn Plan.of(steering: Steering, side: Axis, line_count: Side) -> Plan fa
 
   var rule = Rule {}
   if steering.limit is some(limit) {
-    rule.groups = :limited(Limit.of(limit) else fail :bad_limit(side, limit))
+    rule.freedom = :limited(Limit.of(limit) else fail :bad_limit(side, limit))
   }
 
   if steering.least_size is some(least_size) {
@@ -157,7 +157,7 @@ internal fn Plan.of(steering: Steering, side: Axis, line_count: Side) -> Plan fa
   labelling = Labelling.of(entries)
   if labels is :start(_) { return Plan { first: labelling.grouping, rule } }
   if line_count > 0 and labelling.label_count == 0 { fail :no_label(side) }
-  if rule.groups is :limited(limit) and labelling.label_count > limit {
+  if rule.freedom is :limited(limit) and labelling.label_count > limit {
     fail :over_limit(side, labelling.label_count, limit)
   }
 
@@ -167,14 +167,14 @@ internal fn Plan.of(steering: Steering, side: Axis, line_count: Side) -> Plan fa
     if missing > 0 { fail :held_too_small(side, missing, least_size) }
   }
 
-  rule.groups = :held(labelling)
+  rule.freedom = :held(labelling)
   Plan { first: labelling.grouping, rule }
 }
 
 // The plan's rule is the one that was asked for.
 internal spec fn is_plan_for(plan: Plan, steering: Steering) -> Bool {
   if plan.rule.least_size != (steering.least_size else 1) { return false }
-  match plan.rule.groups {
+  match plan.rule.freedom {
     :free => steering.labels is not :held(_) and steering.limit is none
     :limited(limit) => steering.labels is not :held(_) and steering.limit == limit
     :held(labelling) => {
@@ -200,7 +200,7 @@ internal proof fn meets_steering(
 
 // How many groups the side begins with. On a held side, the lines with no label don't make one.
 internal fn Plan.group_count(self) -> Size {
-  if @rule.groups is :held(labelling) { labelling.label_count } else { @first.count() }
+  if @rule.freedom is :held(labelling) { labelling.label_count } else { @first.count() }
 }
 
 // The label of each group that was found, if the side is held.
