@@ -1,19 +1,16 @@
 // Runs the search from the groups that a caller chose.
 
-import ./arranging { by_densities }
 import ./blocks { Blocks, total_length }
 import ./groupings { Grouping }
 import ./labellings { Labelling, keeps_places }
-import ./merging { merge_alike, merge_cheapest }
+import ./merging { merge_cheapest }
 import ./joining { join_within }
 import ./regrouping { fill_up, place_unlabelled }
 import ./resembling { by_resemblance, starves_a_group }
 import ./rules { Rule, Rules }
 import ./search { settle, shorten }
 import ./tables { Axis }
-
-// About how many pairs are compared in each round of thinning out a start.
-const pairs_per_round = 250_000
+import ./thinning { thin_out }
 
 // Returns the shortest description that's found within the rules.
 internal fn steer(first: Blocks, rules: Rules) -> Blocks {
@@ -264,31 +261,6 @@ fn fit_other_side(edit blocks: Blocks, axis: Axis, rules: Rules) {
     still = Rule { freedom: :held(Labelling.of_groups(blocks.grouping(axis))) }
     shorten(edit blocks, rules.with_rule(axis, still))
   }
-}
-
-// Settling compares every pair of groups, and with a label for each of 100,000 lines, that's
-// billions. So while a side has very many groups, each is compared with just a few.
-fn thin_out(edit blocks: Blocks, rules: Rules, pairs: Size = pairs_per_round) {
-  proved require rules.allow(blocks)
-  claim rules.allow(blocks) and identical(blocks.table, old blocks.table)
-  claim total_length(blocks) <= total_length(old blocks)
-
-  loop {
-    decreases total_length(blocks)
-
-    rows_merged = merge_nearby(edit blocks, :rows, rules.rows, pairs)
-    columns_merged = merge_nearby(edit blocks, :columns, rules.columns, pairs)
-    if not rows_merged and not columns_merged { return }
-  }
-}
-
-fn merge_nearby(edit blocks: Blocks, axis: Axis, rule: Rule, pairs: Size) -> Bool {
-  count = blocks.grouping(axis).count()
-  if rule.freedom is :held(_) or count * count <= pairs { return false }
-
-  // In the caller's order, alike groups may never be near each other, as when kinds take turns.
-  var sorted = blocks.with_grouping(axis, by_densities(blocks, axis))
-  merge_alike(edit sorted, axis, window: pairs.ceil_div(count)) and blocks.keep_if_shorter(sorted)
 }
 
 // Unlike the search's own groups, these may need settling even if no split helps. They may also

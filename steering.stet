@@ -1,10 +1,10 @@
 // What a caller can ask of each side's groups, and what's refused.
 
-import ./arranging { have_same_groups }
 import ./groupings { Grouping }
 import ./labellings {
   Labelling, are_labels_of, count_labels, count_needed, follows, is_labelling_of, label_of_each,
 }
+import ./renumbering { have_same_groups }
 import ./rules { LeastSize, Limit, Rule }
 import ./tables { Axis, Side }
 

@@ -1,24 +1,6 @@
-// Lemmas for showing that renumbering the groups changes nothing else.
+// A lemma for showing that arranging the groups doesn't change the length.
 
 part of arranging
-
-proof fn lists_each_once(groups: [Int], count: Int) {
-  require count >= 0, groups.all_distinct(group => group)
-  require every group in groups { 0 <= group < count }
-  require every group in 0..count { groups.has(group) }
-  claim is_permutation(groups, range_list(0, count))
-
-  spec all = range_list(0, count)
-  prove every group in groups { all[group] == group and all.has(group) }
-  prove every group in groups + all { groups.count_of(group) == all.count_of(group) } by {
-    counted_once(groups, group)
-  }
-}
-
-proof fn counted_once(items: [Int], item: Int) {
-  require items.all_distinct(each => each)
-  claim items.count_of(item) == Int(items.has(item))
-}
 
 proof fn same_length(after: Blocks, before: Blocks, rows: [Int], columns: [Int]) {
   require identical(after.table, before.table)
