@@ -1,4 +1,3 @@
-import ./labellings { Labelling }
 import ./samples { cut }
 import ./support/kinds { in_runs, table_by_kinds }
 
@@ -23,7 +22,7 @@ test "a side that meets its rule makes the merges that then pay, unless it's hel
   kinds = four_kinds()
   is_held = each(false, true)
   rules = Rules {
-    rows: if is_held { Rule { freedom: :held(Labelling.of_groups(kinds.rows)) } } else { Rule {} },
+    rows: if is_held { Rule.still(kinds.rows) } else { Rule {} },
     columns: Rule { freedom: :limited(1) },
   }
 

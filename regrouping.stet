@@ -147,6 +147,12 @@ internal fn fill_up(edit blocks: Blocks, axis: Axis, rule: Rule) {
   blocks = blocks.with_grouping(axis, Grouping.of(labels, sizes.size))
 }
 
+// A held group that's too small can't be merged, so it takes lines that have no label.
+internal fn fill_up_held(edit blocks: Blocks, rules: Rules) {
+  if rules.rows.freedom is :held(_) { fill_up(edit blocks, :rows, rules.rows) }
+  if rules.columns.freedom is :held(_) { fill_up(edit blocks, :columns, rules.columns) }
+}
+
 spec fn are_sizes_of(sizes: [Int], labels: [Int]) -> Bool {
   every group, size in sizes { size == labels.count(each => each == group) }
 }

@@ -55,6 +55,31 @@ internal spec fn Rules.need_only_merges(self, blocks: Blocks) -> Bool {
     and (@columns.freedom is not :held(_) or @columns.allows(blocks.columns))
 }
 
+// The rules are met, except that a held side's lines with no label may have yet to be placed.
+internal spec fn can_begin(blocks: Blocks, rules: Rules) -> Bool {
+  can_begin_side(blocks.rows, rules.rows) and can_begin_side(blocks.columns, rules.columns)
+}
+
+spec fn can_begin_side(grouping: Grouping, rule: Rule) -> Bool {
+  if rule.freedom is :held(labelling) {
+    keeps_places(grouping.group_of, labelling)
+  } else {
+    rule.allows(grouping)
+  }
+}
+
+// Every line of a held side has a label.
+internal spec fn is_all_labelled(rules: Rules) -> Bool {
+  (rules.rows.freedom is not :held(rows) or rows.label_count == rows.grouping.sizes.size)
+    and (rules.columns.freedom is not :held(columns)
+      or columns.label_count == columns.grouping.sizes.size)
+}
+
+// Holds every line in the group that it's in, so that only the other side is searched.
+internal fn Rule.still(take grouping: Grouping) -> Rule {
+  Rule { freedom: :held(Labelling.of_groups(grouping)) }
+}
+
 internal fn Rules.on(self, axis: Axis) -> read Rule {
   match axis {
     :rows => @rows

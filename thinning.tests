@@ -1,4 +1,3 @@
-import ./labellings { Labelling }
 import ./samples { cut }
 import ./support/kinds { same_groups, table_by_kinds }
 
@@ -33,7 +32,7 @@ test "thinning brings all of a kind's copies together, in whatever order they co
   if axis is :columns { blocks = turned(blocks) }
 
   // The other side is held, or a kind with one line wouldn't pay for its crossing group.
-  still = Rule { freedom: :held(Labelling.of_groups(blocks.grouping(axis.other))) }
+  still = Rule.still(blocks.grouping(axis.other))
   thin_out(edit blocks, Rules {}.with_rule(axis.other, still), pairs: 1)
   expect same_groups(blocks.grouping(axis).group_of, kinds)
 }
