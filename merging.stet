@@ -1,5 +1,6 @@
 // Joins groups that aren't worth telling apart. An early split can cut through what turns out to be
-// one group, and regrouping doesn't undo that, since each line fits the half that it's in.
+// one group, and regrouping doesn't undo that, since each line fits the half that it's in. Limits
+// and least sizes need merges too, whether or not they pay.
 
 import ./blocks { Blocks, Counted, total_length }
 import ./groupings { Grouping }
@@ -9,7 +10,13 @@ import ./tables { Axis, max_side }
 // About the most merges that are listed at once. The pairs of 100,000 groups would fill any memory.
 const max_listed = 1_000_000
 
-internal data Merge { first: Int, second: Int, saving: Int }
+// Two groups of one side, and how much shorter the description is with them as one.
+internal type Merge {
+  internal readonly first: Int,
+  internal readonly second: Int,
+  internal readonly saving: Int,
+}
+  claim @first < @second
 
 // Merges pairs of groups, best first and each group at most once, and says whether that shortened
 // the description. If not, nothing changes. Only groups whose numbers are within `window` of each
@@ -31,42 +38,15 @@ internal fn merge_alike(edit blocks: Blocks, axis: Axis, window: Size = max_side
   blocks.keep_if_shorter(blocks.with_grouping(axis, merged(blocks.grouping(axis), merges)))
 }
 
-// Makes up to `most` of the merges that cost least, even if they lengthen the description. To favor
-// a pattern is to overlook half of what two groups lose just because one is fuller than the other.
-// If any groups are under the least size, each merge has one of those in it.
-internal fn merge_cheapest(
-  edit blocks: Blocks,
-  axis: Axis,
-  most: Size,
-  favors_pattern: Bool,
-  least_size: Int = 1,
-) {
-  proved require most > 0, blocks.grouping(axis).count() > 1
+// Makes up to `most` of the listed merges, in order and each group at most once, even if they
+// lengthen the description.
+internal fn make_merges(edit blocks: Blocks, axis: Axis, merges: [Merge], most: Size) {
+  proved require most > 0, merges.size > 0
   claim blocks.grouping(axis).count() < (old blocks).grouping(axis).count()
   claim identical(blocks.grouping(axis.other), (old blocks).grouping(axis.other))
   claim identical(blocks.table, old blocks.table)
 
-  var merges = needed_merges(blocks, axis, least_size)
-  if favors_pattern {
-    // Against a single crossing group, fullness is all that two groups can differ in.
-    crossing_lines = blocks.grouping(axis.other).group_of.size
-    flat = blocks.with_grouping(axis.other, Grouping.whole(crossing_lines))
-    own = List.filled_by(flat.grouping(axis).count(), group => cells_as_one(flat, axis, [group]))
-    for edit merge in merges {
-      together = cells_as_one(flat, axis, [merge.first, merge.second])
-      merge.saving += (together - own[merge.first] - own[merge.second]) / 2
-    }
-
-    merges.sort_by(merge => -merge.saving)
-  }
-
   blocks = blocks.with_grouping(axis, merged(blocks.grouping(axis), merges, most))
-}
-
-// Lists merges whatever they cost, with the cheapest first. If any groups are under the least size,
-// each merge has one of those in it.
-internal fn needed_merges(blocks: any Counted, axis: Axis, least_size: Int) -> List<Merge> {
-  list_merges(blocks, axis, blocks.sizes(axis).size, only_worthwhile: false, least_size)
 }
 
 // No group is smaller than the smallest was before.
@@ -112,75 +92,142 @@ internal fn merged(grouping: Grouping, merges: [Merge], most: Size? = none) -> G
   Grouping.of(labels, grouping.count())
 }
 
-// Lists the merges that would each shorten the description, with the largest saving first.
+// Lists the merges that would each shorten the description, with the largest saving first. Only
+// groups whose numbers are within `window` of each other are paired.
 internal fn worthwhile_merges(
   blocks: any Counted,
   axis: Axis,
   window: Size = max_side,
 ) -> List<Merge> {
-  list_merges(blocks, axis, window, only_worthwhile: true)
+  // The list grows with the groups, and not with their pairs.
+  claim result.size <= 1_000_000 + blocks.sizes(axis).size
+
+  count = blocks.sizes(axis).size
+  if count < 2 { return [] }
+  profiles = List.filled_by(count, group => Profile.of(blocks, axis, group))
+  most_each = max_listed.ceil_div(count)
+  var pricer = Pricer.of(blocks, axis), merges = List<Merge>()
+  for first in 0..count {
+    invariant merges.size <= first * most_each
+
+    var own = List<Merge>()
+    for second in first + 1..min(count, first + 1 + window) {
+      gain = pricer.gain(blocks, first, second)
+      if least_loss(profiles[first], profiles[second]) > F64(gain) { continue }
+      saving = gain - pricer.loss(blocks, first, second)
+      if saving > 0 { own.push(Merge { first, second, saving }) }
+    }
+
+    merges.append(best_of(own, most_each))
+  }
+
+  merges.sorted_by(merge => -merge.saving)
 }
 
-// With over a thousand groups, only each one's best merges with later ones are listed.
-fn list_merges(
-  blocks: any Counted,
-  axis: Axis,
-  window: Size,
-  only_worthwhile: Bool,
-  least_size: Int = 1,
-) -> List<Merge> {
-  claim every merge in result { merge.first < merge.second }
-  claim if not only_worthwhile and window >= blocks.sizes(axis).size > 1 { result.size > 0 }
-
-  // The list grows with the groups, and not with their pairs.
+// Lists merges whatever they cost, with the cheapest first. If any groups are under the least size,
+// each merge has one of those in it.
+internal fn needed_merges(blocks: any Counted, axis: Axis, least_size: Int) -> List<Merge> {
+  claim if blocks.sizes(axis).size > 1 { result.size > 0 }
   claim result.size <= 1_000_000 + blocks.sizes(axis).size
 
   sizes = blocks.sizes(axis)
   count = sizes.size
   if count < 2 { return [] }
-  line_count = sizes.sum()
-  one_less = sizes_length(count, line_count) - sizes_length(count - 1, line_count)
-
-  // This looks at every pair of groups, so it saves the logarithms that it can. Overheads depend
-  // only on a group's size, and many pairs add up to the same one.
-  var overheads = Map<Int, Int>()
-  own_overheads = sizes.map(size => overhead(blocks, axis, size, line_count))
-  own_cells = List.filled_by(count, group => cells_as_one(blocks, axis, [group]))
-  profiles = List.filled_by(count, group => Profile.of(blocks, axis, group))
-
   has_small = sizes.any(size => size < least_size)
   most_each = max_listed.ceil_div(count)
-  var merges = List<Merge>()
+  var pricer = Pricer.of(blocks, axis), merges = List<Merge>()
   for first in 0..count {
     invariant merges.size <= first * most_each
-    invariant if not only_worthwhile and window >= count and first > 0 { merges.size > 0 }
+    invariant if first > 0 { merges.size > 0 }
 
     var own = List<Merge>()
-    for second in first + 1..min(count, first + 1 + window) {
-      invariant only_worthwhile or own.size > 0 or every other in first + 1..second {
+    for second in first + 1..count {
+      invariant own.size > 0 or every other in first + 1..second {
         has_small and min(sizes[first], sizes[other]) >= least_size
       }
 
       if has_small and min(sizes[first], sizes[second]) >= least_size { continue }
-      size = sizes[first] + sizes[second]
-
-      // A merge gains by having one group less to describe, and loses by mixing their cells.
-      gain = one_less
-        + own_overheads[first]
-        + own_overheads[second]
-        - overheads.get_or_insert_by(size, () => overhead(blocks, axis, size, line_count))
-      if only_worthwhile and least_loss(profiles[first], profiles[second]) > F64(gain) { continue }
-      loss = cells_as_one(blocks, axis, [first, second]) - own_cells[first] - own_cells[second]
-      if gain > loss or not only_worthwhile {
-        own.push(Merge { first, second, saving: gain - loss })
-      }
+      saving = pricer.gain(blocks, first, second) - pricer.loss(blocks, first, second)
+      own.push(Merge { first, second, saving })
     }
 
-    if own.size > most_each { own.sort_by_int(merge => -merge.saving) }
-    merges.extend(own.first_items(most_each))
+    merges.append(best_of(own, most_each))
   }
 
   merges.sorted_by(merge => -merge.saving)
+}
+
+// Lists the needed merges, but overlooks half of what two groups lose just because one is fuller
+// than the other. That favors joining one kind's light and heavy buyers over mixing two kinds.
+internal fn merges_overlooking_fullness(
+  blocks: Blocks,
+  axis: Axis,
+  least_size: Int,
+) -> List<Merge> {
+  claim if blocks.grouping(axis).count() > 1 { result.size > 0 }
+
+  var merges = needed_merges(blocks, axis, least_size)
+  if merges.is_empty() { return merges }
+
+  // Against a single crossing group, fullness is all that two groups can differ in.
+  crossing_lines = blocks.grouping(axis.other).group_of.size
+  flat = blocks.with_grouping(axis.other, Grouping.whole(crossing_lines))
+  by_fullness = Pricer.of(flat, axis)
+  for edit merge in merges {
+    merge.saving += by_fullness.loss(flat, merge.first, merge.second) / 2
+  }
+
+  merges.sort_by(merge => -merge.saving)
+  merges
+}
+
+// With over a thousand groups, only each one's best merges with later ones are listed.
+fn best_of(take merges: List<Merge>, most: Size) -> List<Merge> {
+  claim result.size == min((old merges).size, most)
+
+  if merges.size > most { merges.sort_by_int(merge => -merge.saving) }
+  merges.truncate(most)
+  merges
+}
+
+// Prices the merges of one side's groups. Every pair may be priced, so it saves the logarithms that
+// it can.
+type Pricer {
+  axis: Axis,
+  line_count: Int,
+  // What the side saves on its groups' number and sizes by having one less.
+  one_less: Int,
+  own_overheads: List<Int>,
+  own_cells: List<Int>,
+  // Overheads depend only on a group's size, and many pairs add up to the same one.
+  overhead_by_size: Map<Int, Int> = Map(),
+}
+
+fn Pricer.of(blocks: any Counted, axis: Axis) -> Pricer {
+  require blocks.sizes(axis).size > 1
+
+  sizes = blocks.sizes(axis)
+  line_count = sizes.sum()
+  Pricer {
+    axis,
+    line_count,
+    one_less: sizes_length(sizes.size, line_count) - sizes_length(sizes.size - 1, line_count),
+    own_overheads: sizes.map(size => overhead(blocks, axis, size, line_count)),
+    own_cells: List.filled_by(sizes.size, group => cells_as_one(blocks, axis, [group])),
+  }
+}
+
+// What a merge gains by having one group less to describe.
+inline fn Pricer.gain(edit self, blocks: any Counted, first: Int, second: Int) -> Int {
+  (axis, line_count) = (@axis, @line_count)
+  size = blocks.sizes(axis)[first] + blocks.sizes(axis)[second]
+  apart = @one_less + @own_overheads[first] + @own_overheads[second]
+  apart - @overhead_by_size.get_or_insert_by(size, () => overhead(blocks, axis, size, line_count))
+}
+
+// What a merge loses by mixing the two groups' cells.
+inline fn Pricer.loss(self, blocks: any Counted, first: Int, second: Int) -> Int {
+  cells_as_one(blocks, @axis, [first, second]) - @own_cells[first] - @own_cells[second]
 }
 
 // A group's size, and the square roots of how many filled and empty cells a member has, on average,

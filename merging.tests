@@ -106,18 +106,22 @@ test "the cheapest merges are made even if they lengthen the description, up to 
   var blocks = cut(table, List.filled_by(200, row => row / 50), List.filled_by(16, at => Int(at)))
   expect worthwhile_merges(blocks, :rows).is_empty()
   most = each(1..=3)
-  merge_cheapest(edit blocks, :rows, most, favors_pattern: false)
+  make_merges(edit blocks, :rows, needed_merges(blocks, :rows, 1), most)
   expect blocks.rows.sizes == if most == 1 { [100, 50, 50] } else { [100, 100] }
 }
 
-test "favoring a pattern merges a sparse group with its full kind, and not with another sparse one" {
+test "overlooking fullness merges a sparse group with its full kind, and not another sparse one" {
   // The sparse groups lose about 200 bits by mixing, and the first two 260, nearly all by fullness.
   densities = [[0.26, 0.0], [0.05, 0.0], [0.0, 0.05]]
   planted = plant(1, [40, 40, 40], [50, 50], (r, c) => densities[r][c])
   var blocks = cut(planted.table, planted.rows, planted.columns)
-  favors_pattern = each(false, true)
-  merge_cheapest(edit blocks, :rows, 1, favors_pattern)
-  expect blocks.rows.sizes == if favors_pattern { [80, 40] } else { [40, 80] }
+  (merges, sizes) = each(
+    (merges_overlooking_fullness(blocks, :rows, 1), [80, 40]),
+    (needed_merges(blocks, :rows, 1), [40, 80]),
+  )
+
+  make_merges(edit blocks, :rows, merges, 1)
+  expect blocks.rows.sizes == sizes
 }
 
 test "a window leaves out just the merges of groups that are further apart" {
@@ -137,7 +141,7 @@ test "a group that's too small is merged, even if two others are more alike" {
   var blocks =
     cut(drawn(groups.map(group => rows[group])), groups, List.filled_by(16, at => Int(at)))
   least_size = each(10, 11)
-  merge_cheapest(edit blocks, :rows, 1, favors_pattern: false, least_size)
+  make_merges(edit blocks, :rows, needed_merges(blocks, :rows, least_size), 1)
   expect blocks.rows.sizes == if least_size == 10 { [100, 50, 10] } else { [50, 50, 60] }
 }
 

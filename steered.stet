@@ -4,7 +4,7 @@
 import ./blocks { Blocks, total_length }
 import ./groupings { Grouping }
 import ./joining { join_within }
-import ./merging { merge_cheapest }
+import ./merging { Merge, make_merges, merges_overlooking_fullness, needed_merges }
 import ./regrouping { fill_up, fill_up_held }
 import ./rules { Rule, Rules, can_begin, is_all_labelled }
 import ./search { settle, shorten }
@@ -55,7 +55,12 @@ fn bring_within(take found: Blocks, kinds: Blocks, first: Blocks, rules: Rules) 
   // kinds, and then those kinds' customers could no longer be told apart.
   both_shrink =
     rules.rows.excess(found.rows.sizes) > 0 and rules.columns.excess(found.columns.sizes) > 0
-  merge_down(edit merged, rules, favors_pattern: both_shrink)
+  if both_shrink {
+    merge_down(edit merged, rules, merges_overlooking_fullness)
+  } else {
+    merge_down(edit merged, rules, needed_merges)
+  }
+
   search_or_start_over(edit merged, rules)
   within = Blocks.of(
     first.table,
@@ -87,7 +92,7 @@ fn try_filling(edit best: Blocks, take found: Blocks, rules: Rules) {
   eased = rules.eased(found.table)
 
   // A kind's best-sellers are too few for a group, and have to join its own rare products.
-  merge_down(edit found, eased, favors_pattern: true)
+  merge_down(edit found, eased, merges_overlooking_fullness)
   settle(edit found, eased)
   fill_up(edit found, :rows, rules.rows)
   fill_up(edit found, :columns, rules.columns)
@@ -116,8 +121,13 @@ fn kept_if_in_bounds(grouping: Grouping, rule: Rule) -> Grouping {
   if rule.is_in_bounds(grouping.sizes) { grouping } else { coarsest(grouping, rule) }
 }
 
-// Merges groups until both sides are within their limits, and none is too small.
-fn merge_down(edit blocks: Blocks, rules: Rules, favors_pattern: Bool) {
+// Merges groups until both sides are within their limits, and none is too small. It makes the
+// first merges in the lists that it's given for a side and its least size.
+fn merge_down(
+  edit blocks: Blocks,
+  rules: Rules,
+  list_merges: fn(Blocks, Axis, Int) -> List<Merge>,
+) {
   proved require rules.need_only_merges(blocks), rules.fit(blocks.table)
   claim rules.allow(blocks) and identical(blocks.table, old blocks.table)
 
@@ -133,7 +143,8 @@ fn merge_down(edit blocks: Blocks, rules: Rules, favors_pattern: Bool) {
     // Each round prices every pair, so it makes many merges at first, and the last few one by one.
     proof can_merge(blocks.grouping(axis), rules.on(axis))
     most = max(rows, columns).ceil_div(4)
-    merge_cheapest(edit blocks, axis, most, favors_pattern, rules.on(axis).least_size)
+    merges = list_merges(blocks, axis, rules.on(axis).least_size)
+    make_merges(edit blocks, axis, merges, most)
   }
 }
 
