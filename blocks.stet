@@ -135,8 +135,9 @@ internal fn Blocks.with_grouping(self, axis: Axis, take grouping: Grouping) -> B
   @with_groupings(axis, grouping, @grouping(axis.other))
 }
 
-// Changes to the candidate if that shortens the total description, and says whether it did. This is
-// the only way in which the search moves.
+// Changes to the candidate if that shortens the total description, and says whether it did. Splits,
+// regrouping and worthwhile merges all go through this. Moves that the rules call for don't,
+// since they may lengthen it. Those include `make_merges`, `fill_up` and `place_unlabelled`.
 internal fn Blocks.keep_if_shorter(edit self, take candidate: Blocks) -> Bool {
   claim result == (total_length(old candidate) < total_length(old self))
   claim identical(self, if result { old candidate } else { old self })

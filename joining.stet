@@ -1,6 +1,8 @@
 // Looks for the best way of joining whole groups to meet the rules. Making the cheapest merge each
 // time can end up far longer, since a merge changes what the later ones cost, on both sides, and
 // which are still needed. So several ways are followed at once.
+//
+// The groups that were found are called pieces here, to tell them from the joined groups.
 
 import ./blocks { Blocks, Counted }
 import ./groupings { Grouping }
@@ -15,7 +17,7 @@ const most_ways = 256
 // Pricing their merges may look at about this many blocks for each of the table's filled cells.
 const blocks_per_cell = 16
 
-// Which kinds are joined so far, and the blocks that this makes. The groupings' members are kinds
+// Which pieces are joined so far, and the blocks that this makes. The groupings' members are pieces
 // and not lines, so a way costs the same however large the table is.
 type Way {
   rows: Grouping,
@@ -25,17 +27,17 @@ type Way {
   filled: List<List<Int>>,
 }
 
-fn Way.of(kinds: Blocks, take rows: Grouping, take columns: Grouping) -> Way {
+fn Way.of(pieces: Blocks, take rows: Grouping, take columns: Grouping) -> Way {
   var filled = List.filled(rows.count(), List.filled(columns.count(), 0))
-  for row_kind, row_group in rows.group_of {
-    for column_kind, column_group in columns.group_of {
-      filled[row_group][column_group] += kinds.filled[row_kind][column_kind]
+  for row_piece, row_group in rows.group_of {
+    for column_piece, column_group in columns.group_of {
+      filled[row_group][column_group] += pieces.filled[row_piece][column_piece]
     }
   }
 
   Way {
-    heights: joined_sizes(kinds.rows, rows),
-    widths: joined_sizes(kinds.columns, columns),
+    heights: joined_sizes(pieces.rows, rows),
+    widths: joined_sizes(pieces.columns, columns),
     rows,
     columns,
     filled,
@@ -58,30 +60,30 @@ type Step { way: Int, axis: Axis, merge: Merge, length: Int }
 // Returns the shortest way that's found of joining these groups to meet the rules, if it's shorter
 // than `to_beat`. With very many groups to join, none is looked for. Held groups are never joined,
 // so they have to have their least size already.
-internal fn join_within(kinds: Blocks, rules: Rules, to_beat: Int) -> Blocks? {
-  claim if result is some(blocks) { identical(blocks.table, kinds.table) }
-  claim if result is some(blocks) and rules.need_only_merges(kinds) {
+internal fn join_within(pieces: Blocks, rules: Rules, to_beat: Int) -> Blocks? {
+  claim if result is some(blocks) { identical(blocks.table, pieces.table) }
+  claim if result is some(blocks) and rules.need_only_merges(pieces) {
     rules.need_only_merges(blocks)
   }
 
-  way = try best_way(kinds, rules, to_beat)
+  way = try best_way(pieces, rules, to_beat)
   Blocks.of(
-    kinds.table,
-    if rules.rows.freedom is :held(_) { kinds.rows } else { joined(kinds.rows, way.rows) },
+    pieces.table,
+    if rules.rows.freedom is :held(_) { pieces.rows } else { joined(pieces.rows, way.rows) },
     if rules.columns.freedom is :held(_) {
-      kinds.columns
+      pieces.columns
     } else {
-      joined(kinds.columns, way.columns)
+      joined(pieces.columns, way.columns)
     },
   )
 }
 
-fn best_way(kinds: Blocks, rules: Rules, to_beat: Int) -> Way? {
-  width = ways_per_round(kinds, rules)
+fn best_way(pieces: Blocks, rules: Rules, to_beat: Int) -> Way? {
+  width = ways_per_round(pieces, rules)
   if width == 0 { return none }
   var best: Way? = none, shortest = to_beat
-  var ways: List<Way> = [Way.of(kinds, all_apart(kinds.rows), all_apart(kinds.columns))]
-  for _ in 0..kinds.rows.count() + kinds.columns.count() {
+  var ways: List<Way> = [Way.of(pieces, all_apart(pieces.rows), all_apart(pieces.columns))]
+  for _ in 0..pieces.rows.count() + pieces.columns.count() {
     var steps = List<Step>()
     for at, way in ways {
       length = Length.of(way.heights, way.widths, way.filled).total()
@@ -97,17 +99,17 @@ fn best_way(kinds: Blocks, rules: Rules, to_beat: Int) -> Way? {
     steps.retain(step => step.length < shortest)
     steps.sort_by(step => step.length)
     steps.dedup_by(step => step.length)
-    ways = steps.first_items(width).map(step => ways[step.way].after(step, kinds))
+    ways = steps.first_items(width).map(step => ways[step.way].after(step, pieces))
   }
 
   best
 }
 
-fn ways_per_round(kinds: Blocks, rules: Rules) -> Int {
-  (height, width) = (kinds.rows.count(), kinds.columns.count())
+fn ways_per_round(pieces: Blocks, rules: Rules) -> Int {
+  (height, width) = (pieces.rows.count(), pieces.columns.count())
   pricing = max(height * width * (height + width), 1)
-  rounds = max(rules.rows.excess(kinds.rows.sizes) + rules.columns.excess(kinds.columns.sizes), 1)
-  min(most_ways, blocks_per_cell * kinds.table.cells.size / pricing) / rounds
+  rounds = max(rules.rows.excess(pieces.rows.sizes) + rules.columns.excess(pieces.columns.sizes), 1)
+  min(most_ways, blocks_per_cell * pieces.table.cells.size / pricing) / rounds
 }
 
 // A side that already meets its rule makes only the merges that pay.
@@ -117,24 +119,24 @@ fn next_merges(way: Way, axis: Axis, rule: Rule) -> List<Merge> {
   needed_merges(way, axis, rule.least_size)
 }
 
-fn all_apart(kinds: Grouping) -> Grouping {
-  Grouping.of(List.filled_by(kinds.count(), kind => Int(kind)), kinds.count())
+fn all_apart(pieces: Grouping) -> Grouping {
+  Grouping.of(List.filled_by(pieces.count(), piece => Int(piece)), pieces.count())
 }
 
-fn Way.after(self, step: Step, kinds: Blocks) -> Way {
+fn Way.after(self, step: Step, pieces: Blocks) -> Way {
   match step.axis {
-    :rows => Way.of(kinds, merged(@rows, [step.merge]), @columns)
-    :columns => Way.of(kinds, @rows, merged(@columns, [step.merge]))
+    :rows => Way.of(pieces, merged(@rows, [step.merge]), @columns)
+    :columns => Way.of(pieces, @rows, merged(@columns, [step.merge]))
   }
 }
 
-fn joined_sizes(kinds: Grouping, joins: Grouping) -> List<Int> {
+fn joined_sizes(pieces: Grouping, joins: Grouping) -> List<Int> {
   var sizes = List.filled(joins.count(), 0)
-  for kind, group in joins.group_of { sizes[group] += kinds.sizes[kind] }
+  for piece, group in joins.group_of { sizes[group] += pieces.sizes[piece] }
   sizes
 }
 
-// Groups the lines as their kinds are joined.
-fn joined(kinds: Grouping, joins: Grouping) -> Grouping {
-  Grouping.of(kinds.group_of.map(kind => joins.group_of[kind]), joins.count())
+// Groups the lines as their pieces are joined.
+fn joined(pieces: Grouping, joins: Grouping) -> Grouping {
+  Grouping.of(pieces.group_of.map(piece => joins.group_of[piece]), joins.count())
 }

@@ -1,25 +1,13 @@
-// Moves each row, or each column, to the group that describes it most briefly.
+// Moves lines between the groups of one side, by what each line would cost in each group.
+// - Regrouping sends every line to its cheapest group, as far as the side's rule allows.
+// - Filling up brings a group that's too small to its least size, even if that costs bits.
+// - Placing gives a held side's lines with no label their first groups.
 
 import ./blocks { Blocks, total_length }
 import ./groupings { Grouping, tally }
 import ./labellings { Labelling, keeps_every_group, keeps_places }
 import ./rules { Freedom, Rule, Rules }
 import ./tables { Axis }
-
-// Regroups the rows and the columns in turn, until neither shortens the description.
-internal fn regroup(edit blocks: Blocks) {
-  claim total_length(blocks) <= total_length(old blocks)
-  claim identical(blocks.table, old blocks.table)
-  claim is_regrouped(blocks, Rules {})
-
-  loop {
-    decreases total_length(blocks)
-
-    rows_moved = regroup_once(edit blocks, :rows)
-    columns_moved = regroup_once(edit blocks, :columns)
-    if not rows_moved and not columns_moved { return }
-  }
-}
 
 // Regroups one axis, and says whether that shortened the description. If not, nothing changes.
 internal fn regroup_once(edit blocks: Blocks, axis: Axis, rule: Rule = Rule {}) -> Bool {
@@ -202,7 +190,8 @@ fn Prices.of(blocks: Blocks, axis: Axis) -> Prices {
   for crossing, width in blocks.grouping(axis.other).sizes {
     var extras = List<F64>()
     for group, height in own.sizes {
-      // Half a cell of each kind is added, or a pure block's price for the other would be infinite.
+      // Half a filled cell and half an empty one are added, or a pure block's price for the other
+      // sort would be infinite.
       filled = blocks.filled_at(axis, group, crossing)
       yes = F64(filled) + 0.5
       no = F64(height * width - filled) + 0.5

@@ -1,29 +1,8 @@
 import ./labellings { Labelling }
-import ./samples { cut, drawn, plant }
+import ./samples { cut, drawn, plant, two_blocks }
 import ./tables { Table }
 
 type Label = Int where 0 <= it < 3
-
-fn two_blocks() -> Table {
-  drawn([
-    "####......",
-    "####......",
-    "####......",
-    "####......",
-    "....######",
-    "....######",
-    "....######",
-    "....######",
-  ])
-}
-
-test "misplaced rows and columns go to their blocks" {
-  var blocks = cut(two_blocks(), [0, 0, 0, 1, 1, 1, 1, 0], [1, 0, 0, 0, 0, 1, 1, 1, 1, 1])
-  regroup(edit blocks)
-  expect blocks.rows.group_of == [0, 0, 0, 0, 1, 1, 1, 1]
-  expect blocks.columns.group_of == [0, 0, 0, 0, 1, 1, 1, 1, 1, 1]
-  expect blocks.filled == [[16, 0], [0, 24]]
-}
 
 test "regrouping one axis leaves the other alone" {
   columns = [1, 0, 0, 0, 0, 1, 1, 1, 1, 1]
@@ -31,12 +10,6 @@ test "regrouping one axis leaves the other alone" {
   expect regroup_once(edit blocks, :rows)
   expect blocks.rows.group_of == [0, 0, 0, 0, 1, 1, 1, 1] and blocks.columns.group_of == columns
   expect not regroup_once(edit blocks, :rows)
-}
-
-test "a group that everyone leaves is dropped" {
-  var blocks = cut(two_blocks(), [1, 1, 1, 0, 2, 2, 2, 2], [0, 0, 0, 0, 1, 1, 1, 1, 1, 1])
-  regroup(edit blocks)
-  expect blocks.rows.group_of == [0, 0, 0, 0, 1, 1, 1, 1]
 }
 
 test "a line that fits two groups equally well goes to the larger, which is cheaper to name" {
@@ -55,7 +28,7 @@ test "in a tie, a line stays where it is" {
 }
 
 // What it would cost to name a row's group, and then to give each of its cells by how common such
-// cells are in that group's block, with half a cell of each kind added.
+// cells are in that group's block, with half a filled cell and half an empty one added.
 fn plain_price(blocks: Blocks, row: Int, group: Int) -> F64 {
   table = blocks.table
   members = blocks.rows.members(group)

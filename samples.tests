@@ -11,6 +11,20 @@ pub fn drawn(picture: [Str]) -> Table {
   table_of(picture.size, picture[0].size, (row, column) => picture[row][column] == '#')
 }
 
+// Two full blocks, of 4 by 4 and 4 by 6.
+pub fn two_blocks() -> Table {
+  drawn([
+    "####......",
+    "####......",
+    "####......",
+    "####......",
+    "....######",
+    "....######",
+    "....######",
+    "....######",
+  ])
+}
+
 // Cuts a table into blocks, given a label for each row and each column.
 pub fn cut(table: Table, rows: [Int], columns: [Int]) -> Blocks {
   Blocks.of(Frozen.of(table), grouped(rows), grouped(columns))

@@ -5,7 +5,7 @@ import ./lengths { cells_length }
 import ./merging { merge_alike }
 import ./regrouping { fill_up, is_regrouped, regroup_once, regrouping_helps }
 import ./rules { Rules }
-import ./splitting { Reach, Strip, split_by_counts, split_by_pattern }
+import ./splitting { Reach, Strip, split_by_contrast, split_by_counts }
 import ./tables { Axis }
 
 // Splits, regroups and merges until no split that's tried shortens the description.
@@ -73,14 +73,14 @@ fn try_split(edit blocks: Blocks, axis: Axis, group: Int, rules: Rules = Rules {
     return
   }
 
-  // A pattern divides crossing groups too.
+  // A contrast divides crossing groups too.
   crossing = blocks.grouping(axis.other)
   room = rules.on(axis.other).room_for(crossing.count(), crossing)
   if room == 0 { return }
   for reach in Reach.all {
     invariant identical(blocks, old blocks)
 
-    if split_by_pattern(blocks, strip, reach, room) is some(split)
+    if split_by_contrast(blocks, strip, reach, room) is some(split)
         and keep_split(edit blocks, split, rules) {
       return
     }
@@ -103,6 +103,8 @@ fn keep_split(edit blocks: Blocks, take split: Blocks, rules: Rules) -> Bool {
     rules.allow(blocks)
   }
 
+  // A split has to pay twice. As it is, since most don't, and filling each one up would mean
+  // reading the whole table. And again once it's filled up, since that can cost what it saved.
   if split.length.total() >= blocks.length.total() { return false }
   fill_up(edit split, :rows, rules.rows)
   fill_up(edit split, :columns, rules.columns)

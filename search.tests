@@ -59,7 +59,7 @@ test "a small block is found in a large noisy table" {
 }
 
 test "a small full block is found where its lines are hardly busier than the rest" {
-  // The other rows have 10 filled cells each. Only a narrow pattern finds this block.
+  // The other rows have 10 filled cells each. Only a narrow contrast finds this block.
   market = Market { shops: 1, customers: 10_000, products: 10_000, basket: 10 }
   block = List.filled_by(64, at => Cell { row: at / 8, column: at % 8 })
   found = searched(Table.new(10_000, 10_000, market.sales(1).cells + block))

@@ -1,20 +1,23 @@
 // Proposes ways to split a group. Each is worked out on just that group's part of the table, so a
-// try costs little even when there are many groups.
+// try costs little even when there are many groups. A split goes either by the members' counts, or
+// by a contrast: a way of scoring the lines so that those with like scores tend to meet in filled
+// cells.
 
 import random
 import ./blocks { Blocks, total_length }
 import ./groupings { Grouping }
-import ./regrouping { regroup, regroup_once }
+import ./regrouping { is_regrouped, regroup_once }
+import ./rules { Rules }
 import ./tables { Axis, max_side }
 
-// The pattern only has to be near enough for regrouping to take over from it.
+// The contrast only has to be near enough for regrouping to take over from it.
 const power_iterations = 16
 
-// The two kinds of pattern that are looked for. Each misses some blocks that the other finds.
+// The two sorts of contrast that are looked for. Each misses some blocks that the other finds.
 // - A wide one is spread over many lines. It weighs a line down by its filled cells, or in a sparse
 //   table it would gather on a few busy lines. It's faint, so it takes momentum to find it in time.
 // - A narrow one does gather on busy lines, and so finds a small dense block in a large sparse one.
-// Crossing groups are split too, from the strongest, until they hold `coverage` of the pattern.
+// Crossing groups are split too, from the strongest, until they hold `coverage` of the contrast.
 internal table Reach | cell_weight: F64 | momentum: F64 | coverage: F64 {
   wide               | 1.0              | 0.25          | 0.9
   narrow             | 0.0              | 0.0           | 0.0
@@ -84,7 +87,7 @@ fn most_uneven_counts(strip: Blocks) -> List<F64>? {
 // Splits the group together with some that cross it. That finds what counts can't: two blocks of
 // the same size on a diagonal give every row the same count, until the columns are split too. One
 // crossing group may not pay for the split where several do, as when best-sellers have their own.
-internal fn split_by_pattern(
+internal fn split_by_contrast(
   blocks: Blocks,
   strip: Strip,
   reach: Reach,
@@ -95,23 +98,39 @@ internal fn split_by_pattern(
       and split.grouping(strip.axis.other).count() <= strip.blocks.columns.count() + most_crossings
   }
 
-  pattern = try strongest_pattern(strip.blocks, reach)
-  var crossings = pattern.main_column_groups(strip.blocks, reach.coverage)
+  contrast = try strongest_contrast(strip.blocks, reach)
+  var crossings = contrast.main_column_groups(strip.blocks, reach.coverage)
   crossings.truncate(most_crossings)
   columns = crossings.flat_map(crossing => strip.blocks.columns.members(crossing))
-  own_halves = try cut_in_two(pattern.rows)
-  crossing_halves = try cut_in_two(columns.map(column => pattern.columns[column]))
+  own_halves = try cut_in_two(contrast.rows)
+  crossing_halves = try cut_in_two(columns.map(column => contrast.columns[column]))
 
   // Selecting columns turns the block on its side, so the group's members are now the columns.
   block = Frozen.of(strip.blocks.table.select(:columns, columns))
   var trial = Blocks.of(block, crossing_halves, own_halves)
-  regroup(edit trial)
+  regroup_trial(edit trial)
   if trial.length.total() >= Blocks.whole(block).length.total() { return none }
   blocks.with_groupings(
     strip.axis,
     blocks.grouping(strip.axis).split(strip.group, trial.columns.group_of),
     split_each(strip.blocks.columns, crossings, trial.rows.group_of),
   )
+}
+
+// Regroups the rows and the columns in turn, until neither shortens the description. It takes no
+// rules, since a trial's halves aren't groups yet. The search applies those to the finished split.
+fn regroup_trial(edit trial: Blocks) {
+  claim total_length(trial) <= total_length(old trial)
+  claim identical(trial.table, old trial.table)
+  claim is_regrouped(trial, Rules {})
+
+  loop {
+    decreases total_length(trial)
+
+    rows_moved = regroup_once(edit trial, :rows)
+    columns_moved = regroup_once(edit trial, :columns)
+    if not rows_moved and not columns_moved { return }
+  }
 }
 
 // Divides several groups, given a half for each of the first one's members, then the second's, and
@@ -130,16 +149,17 @@ fn split_each(grouping: Grouping, groups: [Int], halves: [Int]) -> Grouping {
 }
 
 // A score for each row and column. Cells tend to be filled where the two have the same sign.
-type Pattern {
+type Contrast {
   rows: List<F64>,
   columns: List<F64>,
-  // How much of the pattern each column group holds.
+  // How much of the contrast each column group holds.
   strengths: List<F64>,
 }
 
-// Finds the strongest pattern that the strip's groups don't already explain, or none if there isn't
-// one. That's the first pair of singular vectors of the weighted strip, less its groups' means.
-fn strongest_pattern(strip: Blocks, reach: Reach) -> Pattern? {
+// Finds the strongest contrast that the strip's groups don't already explain, or none if there
+// isn't one. That's the first pair of singular vectors of the weighted strip, less its groups'
+// means.
+fn strongest_contrast(strip: Blocks, reach: Reach) -> Contrast? {
   by_row = strip.table.lines(:rows)
   row_weights = Weights.of(strip, :rows, reach)
   column_weights = Weights.of(strip, :columns, reach)
@@ -167,7 +187,7 @@ fn strongest_pattern(strip: Blocks, reach: Reach) -> Pattern? {
 
     column_weights.totals_to_scores(edit columns, if is_last { all_columns[..] } else { used[..] })
 
-    // This is Chebyshev's recurrence. With a momentum of 1/4, it holds down every pattern that's
+    // This is Chebyshev's recurrence. With a momentum of 1/4, it holds down every contrast that's
     // weaker than the present one, so that a stronger one stands out in far fewer iterations.
     strength = used.sum(column => column_weights.strength(columns, column))
     drag = if is_last { 0.0 } else { reach.momentum * strength }
@@ -186,10 +206,10 @@ fn strongest_pattern(strip: Blocks, reach: Reach) -> Pattern? {
     strengths[group] += column_weights.strength(columns, column)
   }
 
-  Pattern { rows, columns, strengths }
+  Contrast { rows, columns, strengths }
 }
 
-// How much each of one axis's lines weighs in a pattern, and each of its groups.
+// How much each of one axis's lines weighs in a contrast, and each of its groups.
 type Weights { group_of: [Int], of_line: List<F64>, of_group: List<F64> }
 
 fn Weights.of(strip: Blocks, axis: Axis, reach: Reach) -> Weights {
@@ -204,7 +224,7 @@ fn Weights.of(strip: Blocks, axis: Axis, reach: Reach) -> Weights {
   Weights { group_of: grouping.group_of, of_line, of_group }
 }
 
-// How much of a pattern one line holds.
+// How much of a contrast one line holds.
 fn Weights.strength(self, scores: [F64], line: Int) -> F64 {
   @of_line[line] * scores[line] * scores[line]
 }
@@ -220,10 +240,10 @@ fn Weights.totals_to_scores(self, edit totals: [F64], lines: [Int]) {
   }
 }
 
-// The strongest column groups, until they hold this share of the pattern. After the first, those
+// The strongest column groups, until they hold this share of the contrast. After the first, those
 // with no more filled cells than columns are left out, since a column with one filled cell costs as
 // much to place in a half as that saves.
-fn Pattern.main_column_groups(self, strip: Blocks, share: F64) -> List<Int> {
+fn Contrast.main_column_groups(self, strip: Blocks, share: F64) -> List<Int> {
   groups = List.filled_by(@strengths.size, group => Int(group))
   var main = List<Int>(), missing = share * @strengths.sum()
   for group in groups.sorted_by(each => -@strengths[each]) {

@@ -1,4 +1,4 @@
-import ./samples { Market, cut, drawn, plant }
+import ./samples { Market, cut, drawn, plant, two_blocks }
 import ./support/kinds { same_groups, share_told_apart }
 import ./tables { Cell, Table }
 
@@ -34,14 +34,14 @@ test "equal blocks on a diagonal are split on both axes at once" {
   blocks = Blocks.whole(Frozen.of(table))
   strip = Strip.of(blocks, axis, 0)
   expect split_by_counts(blocks, strip) is none
-  split = split_by_pattern(blocks, strip, each(Reach.all)) else panic("no split")
+  split = split_by_contrast(blocks, strip, each(Reach.all)) else panic("no split")
   expect same_groups(split.rows.group_of, [0, 0, 1, 0, 1, 1])
   expect same_groups(split.columns.group_of, [0, 1, 0, 1, 0, 1, 0, 1])
 }
 
-test "an empty or a full block has no pattern" {
+test "an empty or a full block has no contrast" {
   blocks = Blocks.whole(Frozen.of(drawn(List.filled(3, each("...", "###")))))
-  expect split_by_pattern(blocks, Strip.of(blocks, :rows, 0), each(Reach.all)) is none
+  expect split_by_contrast(blocks, Strip.of(blocks, :rows, 0), each(Reach.all)) is none
 }
 
 test "counts are compared with how much they'd vary by chance" {
@@ -66,12 +66,26 @@ test "a proposed split is regrouped before it's measured" {
   expect same_groups(split.rows.group_of, planted.rows)
 }
 
-test "a split along a pattern is regrouped too" {
+test "a split along a contrast is regrouped too" {
   planted = plant(each(0..5), [20, 40], [40, 20], (r, c) => if r == c { 0.5 } else { 0.15 })
   blocks = Blocks.whole(Frozen.of(planted.table))
   var split =
-    split_by_pattern(blocks, Strip.of(blocks, :rows, 0), each(Reach.all)) else panic("no split")
+    split_by_contrast(blocks, Strip.of(blocks, :rows, 0), each(Reach.all)) else panic("no split")
   expect not regroup_once(edit split, :rows) and not regroup_once(edit split, :columns)
+}
+
+test "a trial's misplaced rows and columns go to their blocks" {
+  var blocks = cut(two_blocks(), [0, 0, 0, 1, 1, 1, 1, 0], [1, 0, 0, 0, 0, 1, 1, 1, 1, 1])
+  regroup_trial(edit blocks)
+  expect blocks.rows.group_of == [0, 0, 0, 0, 1, 1, 1, 1]
+  expect blocks.columns.group_of == [0, 0, 0, 0, 1, 1, 1, 1, 1, 1]
+  expect blocks.filled == [[16, 0], [0, 24]]
+}
+
+test "a trial's group that everyone leaves is dropped" {
+  var blocks = cut(two_blocks(), [1, 1, 1, 0, 2, 2, 2, 2], [0, 0, 0, 0, 1, 1, 1, 1, 1, 1])
+  regroup_trial(edit blocks)
+  expect blocks.rows.group_of == [0, 0, 0, 0, 1, 1, 1, 1]
 }
 
 // Scales a list of scores to a length of 1.
@@ -80,17 +94,17 @@ fn direction(scores: [F64]) -> List<F64> {
   scores.map(score => score / length)
 }
 
-test "a narrow pattern's column scores follow from its row scores, on a full grid" {
+test "a narrow contrast's column scores follow from its row scores, on a full grid" {
   // The last columns are empty, and the first group's are denser than the second's.
   densities = [[0.9, 0.3, 0.1, 0.0], [0.3, 0.9, 0.1, 0.0]]
   planted = plant(each(0..3), [15, 25], [10, 10, 10, 3], (r, c) => densities[r][c])
   strip = cut(planted.table, List.filled(40, 0), planted.columns.map(kind => Int(kind == 2)))
-  pattern = strongest_pattern(strip, :narrow) else panic("no pattern")
+  contrast = strongest_contrast(strip, :narrow) else panic("no contrast")
 
   // Each column's total of the rows' scores, less the mean of its group's totals.
   totals = List.filled_by(33, column => {
     strip.rows.members(0)
-      .sum(row => if strip.table.has(row, column) { pattern.rows[row] } else { 0.0 })
+      .sum(row => if strip.table.has(row, column) { contrast.rows[row] } else { 0.0 })
   })
 
   expected = direction(List.filled_by(33, column => {
@@ -98,17 +112,19 @@ test "a narrow pattern's column scores follow from its row scores, on a full gri
     totals[column] - members.sum(member => totals[member]) / F64(members.size)
   }))
 
-  for column, score in direction(pattern.columns) { expect (score - expected[column]).abs() < 1e-6 }
+  for column, score in direction(contrast.columns) {
+    expect (score - expected[column]).abs() < 1e-6
+  }
 }
 
-test "a wide pattern isn't drawn to a busy column, and a narrow one is" {
+test "a wide contrast isn't drawn to a busy column, and a narrow one is" {
   market = Market { shops: 2, customers: 500, products: 500, basket: 3 }
   best_seller = List.filled_by(50, row => Cell { row, column: 0 })
   table = Table.new(1000, 1000, market.sales(each(0..3)).cells + best_seller)
   strip = Blocks.whole(Frozen.of(table))
   reach = each(Reach.all)
-  pattern = strongest_pattern(strip, reach) else panic("no pattern")
-  halves = cut_in_two(pattern.rows) else panic("no halves")
+  contrast = strongest_contrast(strip, reach) else panic("no contrast")
+  halves = cut_in_two(contrast.rows) else panic("no halves")
   expect (share_told_apart(halves, market.shops) > 0.9) == (reach is :wide)
 }
 
@@ -118,20 +134,20 @@ test "several groups are divided at once, and each keeps its number" {
   expect split_each(grouping, [2, 0, 1], [1, 0, 1, 1, 0, 1]).group_of == [0, 1, 4, 3, 0, 5, 2, 3]
 }
 
-test "a pattern's main groups are its strongest, less any that are too sparse to split" {
+test "a contrast's main groups are its strongest, less any that are too sparse to split" {
   strip = cut(drawn(["####", "##.#"]), [0, 0], [0, 1, 2, 3])
-  pattern = Pattern { rows: [], columns: [], strengths: [2.0, 8.0, 5.0, 1.0] }
-  expect pattern.main_column_groups(strip, 0.0) == [1]
-  expect pattern.main_column_groups(strip, 0.9) == [1, 0]
-  expect Pattern { ..pattern, strengths: [1.0, 1.0, 9.0, 1.0] }.main_column_groups(strip, 0.0)
+  contrast = Contrast { rows: [], columns: [], strengths: [2.0, 8.0, 5.0, 1.0] }
+  expect contrast.main_column_groups(strip, 0.0) == [1]
+  expect contrast.main_column_groups(strip, 0.9) == [1, 0]
+  expect Contrast { ..contrast, strengths: [1.0, 1.0, 9.0, 1.0] }.main_column_groups(strip, 0.0)
     == [2]
 }
 
-test "a pattern divides no more crossing groups than there's room for" {
+test "a contrast divides no more crossing groups than there's room for" {
   // Each of the four column groups is half of one kind and half of the other.
   planted = plant(1, [40, 40], List.filled(8, 10), (r, c) => if r == c % 2 { 0.9 } else { 0.1 })
   blocks = cut(planted.table, List.filled(80, 0), planted.columns.map(kind => kind / 2))
   room = each(1..=4)
-  split = split_by_pattern(blocks, Strip.of(blocks, :rows, 0), :wide, room) else panic("no split")
+  split = split_by_contrast(blocks, Strip.of(blocks, :rows, 0), :wide, room) else panic("no split")
   expect split.rows.count() == 2 and split.columns.count() == 4 + room
 }
