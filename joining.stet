@@ -10,12 +10,7 @@ import ./lengths { Length }
 import ./merging { Merge, merged, needed_merges, worthwhile_merges }
 import ./rules { Rule, Rules }
 import ./tables { Axis }
-
-// About how many ways are followed, counting each round's.
-const most_ways = 256
-
-// Pricing their merges may look at about this many blocks for each of the table's filled cells.
-const blocks_per_cell = 16
+import ./tuning { blocks_per_cell, most_ways }
 
 // Which pieces are joined so far, and the blocks that this makes. The groupings' members are pieces
 // and not lines, so a way costs the same however large the table is.

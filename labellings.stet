@@ -1,6 +1,7 @@
 // Turns the labels that a caller gives one side into groups, and back again.
 
 import ./groupings { Grouping }
+import ./tuning { mostly_unlabelled_share }
 
 // The groups that a list of labels makes. They're numbered by their first members, so that the
 // labels' values can't affect the search. Any lines with no label are one more group, the last.
@@ -90,7 +91,8 @@ internal fn Labelling.lines_needed(self, least_size: Int) -> Int {
 }
 
 internal fn Labelling.is_mostly_unlabelled(self) -> Bool {
-  @grouping.sizes.get(@label_count) is some(unlabelled) and 2 * unlabelled > @grouping.group_of.size
+  unlabelled = @grouping.sizes.get(@label_count) else return false
+  F64(unlabelled) > mostly_unlabelled_share * F64(@grouping.group_of.size)
 }
 
 // Returns each group's label. Each group has to have a labelled member, and no two that differ.

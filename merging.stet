@@ -6,9 +6,7 @@ import ./blocks { Blocks, Counted, total_length }
 import ./groupings { Grouping }
 import ./lengths { cells_length, count_length, ln_2, microbits_per_bit, share_length, sizes_length }
 import ./tables { Axis, max_side }
-
-// About the most merges that are listed at once. The pairs of 100,000 groups would fill any memory.
-const max_listed = 1_000_000
+import ./tuning { max_listed, overlooked_fullness_divisor }
 
 // Two groups of one side, and how much shorter the description is with them as one.
 internal type Merge {
@@ -157,7 +155,7 @@ internal fn needed_merges(blocks: any Counted, axis: Axis, least_size: Int) -> L
   merges.sorted_by(merge => -merge.saving)
 }
 
-// Lists the needed merges, but overlooks half of what two groups lose just because one is fuller
+// Lists the needed merges, but overlooks part of what two groups lose just because one is fuller
 // than the other. That favors joining one kind's light and heavy buyers over mixing two kinds.
 internal fn merges_overlooking_fullness(
   blocks: Blocks,
@@ -174,7 +172,7 @@ internal fn merges_overlooking_fullness(
   flat = blocks.with_grouping(axis.other, Grouping.whole(crossing_lines))
   by_fullness = Pricer.of(flat, axis)
   for edit merge in merges {
-    merge.saving += by_fullness.loss(flat, merge.first, merge.second) / 2
+    merge.saving += by_fullness.loss(flat, merge.first, merge.second) / overlooked_fullness_divisor
   }
 
   merges.sort_by(merge => -merge.saving)

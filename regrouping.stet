@@ -8,6 +8,7 @@ import ./groupings { Grouping, tally }
 import ./labellings { Labelling, keeps_every_group, keeps_places }
 import ./rules { Freedom, Rule, Rules }
 import ./tables { Axis }
+import ./tuning { added_cells }
 
 // Regroups one axis, and says whether that shortened the description. If not, nothing changes.
 internal fn regroup_once(edit blocks: Blocks, axis: Axis, rule: Rule = Rule {}) -> Bool {
@@ -190,11 +191,9 @@ fn Prices.of(blocks: Blocks, axis: Axis) -> Prices {
   for crossing, width in blocks.grouping(axis.other).sizes {
     var extras = List<F64>()
     for group, height in own.sizes {
-      // Half a filled cell and half an empty one are added, or a pure block's price for the other
-      // sort would be infinite.
       filled = blocks.filled_at(axis, group, crossing)
-      yes = F64(filled) + 0.5
-      no = F64(height * width - filled) + 0.5
+      yes = F64(filled) + added_cells
+      no = F64(height * width - filled) + added_cells
       empty_line[group] += F64(width) * (yes / no).log1p() / F64(2.0).ln()
       extras.push((no / yes).log2())
     }

@@ -6,6 +6,7 @@ import ./groupings { Grouping }
 import ./labellings { Labelling, keeps_every_group }
 import ./rules { Freedom }
 import ./tables { Axis }
+import ./tuning { clear_odds_ratio, missed_lines_divisor }
 
 // Moves each line with no label to the group that it most resembles, if that's clearly more than it
 // resembles its own. Resemblance is the cosine between the line and the sum of a group's labelled
@@ -60,15 +61,15 @@ fn count_fillers(
 // Compares two cosines as odds, since they're all near 0 in a sparse table, and near 1 in a full
 // one.
 fn is_clearly_more(cosine: F64, other: F64) -> Bool {
-  cosine > other and cosine * (1.0 - other) > 1.5 * other * (1.0 - cosine)
+  cosine > other and cosine * (1.0 - other) > clear_odds_ratio * other * (1.0 - cosine)
 }
 
-// The guess would give some group over a quarter as many lines again as it was found to have.
+// The guess would give some group many more lines, beside the number that it was found to have.
 internal fn starves_a_group(found: Grouping, guess: Grouping) -> Bool {
   var missed = List.filled(found.count(), 0)
   for line, group in guess.group_of {
     if group != found.group_of[line] { missed[group] += 1 }
   }
 
-  found.group_of.any(group => 4 * missed[group] > found.sizes[group])
+  found.group_of.any(group => missed_lines_divisor * missed[group] > found.sizes[group])
 }

@@ -1,10 +1,11 @@
-// What the search may do with each side's groups, and every question that's asked about that. A
+// What the search may do with each side's groups, and the questions that it asks about that. A
 // side's "bounds" are its limit and its least size.
 
 import ./blocks { Blocks, Counted }
 import ./groupings { Grouping }
 import ./labellings { Labelling, keeps_places }
 import ./tables { Axis, Table }
+import ./tuning { shortfall_divisor }
 
 // The most groups that a side can have.
 internal type Limit = Int where it >= 1
@@ -155,7 +156,7 @@ fn Rule.without_limit(self) -> Rule {
   if @freedom is :limited(_) { Rule { least_size: @least_size } } else { self }
 }
 
-// Lets a group that isn't held be a quarter short of its least size, so long as its side has enough
+// Lets a group that isn't held be a little short of its least size, so long as its side has enough
 // lines to fill up every group.
 internal fn Rules.eased(self, table: Table) -> Rules {
   Rules { rows: @rows.eased(table.row_count), columns: @columns.eased(table.column_count) }
@@ -165,5 +166,5 @@ fn Rule.eased(self, line_count: Size) -> Rule {
   if @freedom is :held(_) or line_count == 0 { return self }
   var most = line_count / @least_size
   if @freedom is :limited(limit) { most = min(most, limit) }
-  Rule { freedom: :limited(most), least_size: @least_size - @least_size / 4 }
+  Rule { freedom: :limited(most), least_size: @least_size - @least_size / shortfall_divisor }
 }

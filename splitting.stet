@@ -9,9 +9,7 @@ import ./groupings { Grouping }
 import ./regrouping { is_regrouped, regroup_once }
 import ./rules { Rules }
 import ./tables { Axis, max_side }
-
-// The contrast only has to be near enough for regrouping to take over from it.
-const power_iterations = 16
+import ./tuning { power_iterations }
 
 // The two sorts of contrast that are looked for. Each misses some blocks that the other finds.
 // - A wide one is spread over many lines. It weighs a line down by its filled cells, or in a sparse

@@ -11,6 +11,7 @@ import ./rules { Rule, Rules, can_begin, is_all_labelled }
 import ./search { settle, shorten }
 import ./starting { beats_one_block, coarsest, search_from, search_or_start_over }
 import ./tables { Axis }
+import ./tuning { joining_margin_divisor, merges_per_round_divisor }
 
 // What every try at meeting some bounds can go back to.
 type Origins {
@@ -147,8 +148,7 @@ fn by_filling_up(found: Blocks, rules: Rules) -> Blocks? {
 
 // Looks for the best way of joining the unbounded answer's groups, each as a whole. It wins where
 // the cheapest merges lead to dear ones. Returns none unless it's clearly shorter than the best so
-// far, by over a fiftieth of what their cells take. Less than that isn't worth the risk of mixing
-// kinds that were kept apart on purpose.
+// far, since a few bits aren't worth the risk of mixing kinds that were kept apart on purpose.
 fn by_joining(take unbounded: Blocks, rules: Rules, best: Length) -> Blocks? {
   proved require rules.have_labels_kept(unbounded), rules.fit(unbounded.table)
   claim if result is some(joined) {
@@ -156,7 +156,8 @@ fn by_joining(take unbounded: Blocks, rules: Rules, best: Length) -> Blocks? {
   }
 
   fill_up_held(edit unbounded, rules)
-  joined = try join_within(unbounded, rules, best.total() - unbounded.length.cells / 50)
+  margin = unbounded.length.cells / joining_margin_divisor
+  joined = try join_within(unbounded, rules, best.total() - margin)
 
   // Joining is only proved to keep the held sides, so the bounds are checked here.
   if rules.are_in_bounds(joined) { joined } else { none }
@@ -183,7 +184,7 @@ fn merge_down(
 
     // Each round prices every pair, so it makes many merges at first, and the last few one by one.
     proof can_merge(blocks.grouping(axis), rules.on(axis))
-    most = max(rows, columns).ceil_div(4)
+    most = max(rows, columns).ceil_div(merges_per_round_divisor)
     merges = list_merges(blocks, axis, rules.on(axis).least_size)
     make_merges(edit blocks, axis, merges, most)
   }

@@ -7,9 +7,7 @@ import ./merging { merge_alike }
 import ./renumbering { groups_of, have_same_groups, renumber }
 import ./rules { Rule, Rules }
 import ./tables { Axis }
-
-// About how many pairs are compared in each round of thinning out a start.
-const pairs_per_round = 250_000
+import ./tuning { pairs_per_round }
 
 // While a side has very many groups, compares each with just a few, and merges those that are
 // alike.
