@@ -29,13 +29,16 @@ They hold with or without steering.
 - On a held side, the lines with no label are first placed by the labelled lines alone, and then
   regrouped along with them, so one new line's group can depend on the others. A line that fits
   several held groups equally well joins the one whose label comes first in the list.
-- New lines are placed a second time only if a held group has missed over a quarter as many lines as
-  it has, and the other side isn't held with every line labelled.
+- If a held group has missed over a quarter as many lines as it has, which resemble its labelled
+  ones cell by cell, new lines are placed a second time, and the shorter answer is kept. That isn't
+  tried if the other side is held with every line labelled.
 - A held side's lines with no label don't count as a group, against its limit or the 10 million
   blocks. A start's do count toward the blocks.
 - If steering has several faults, the rows' is reported before the columns', and too many blocks
   last.
 - When limits or least sizes make both sides shrink, keeping the kinds apart is worth a slightly
-  longer description.
-- Groups that are too small are filled up one at a time, and each takes the earliest of any lines
-  that cost the same to move.
+  longer description. So under any limits or least sizes, another way of joining whole groups is
+  taken only if it saves over 2% of the `cell_bits()` of the answer without them.
+- A group that would get too small keeps the lines that would save least by leaving. Groups that are
+  too small are filled up one at a time, with the lines that cost least to move, and the earliest of
+  those in a tie. A split that needs filling up is kept only if it pays both before and after.

@@ -52,7 +52,7 @@ internal const shortfall_divisor = 4
 
 // A way of joining groups has to win by over the length of their cells divided by this. If it's
 // higher, kinds that were kept apart on purpose are mixed to save a few bits. If it's lower, better
-// ways of joining a noisy table's groups are turned down.
+// ways of joining a noisy table's groups are turned down. NOTES.md gives this number too.
 internal const joining_margin_divisor = 50
 
 // About how many ways of joining are followed, counting each round's. With fewer, more answers are

@@ -1,5 +1,5 @@
 // Draws tables of full or empty blocks, and measures their steered answers against the best way of
-// joining their kinds, which it finds by trying every way. README.md gives the figures that it
+// joining their kinds, which it finds by trying every way. README.md sums up the figures that it
 // prints.
 
 import cocluster { Steering, Table, cluster_with }
