@@ -47,8 +47,6 @@ internal fn renumber(grouping: Grouping, order: [Int]) -> Grouping {
 
   var number_of = List.filled(order.size, 0)
   for number, group in order {
-    invariant number_of.size == order.size
-
     // number_of undoes the order.
     invariant every done in 0..number { number_of[order[done]] == done }
 
@@ -57,6 +55,8 @@ internal fn renumber(grouping: Grouping, order: [Int]) -> Grouping {
 
   labels = grouping.group_of.map(group => number_of[group])
   prove every group, number in number_of { 0 <= number < order.size and order[number] == group }
+
+  // So each group keeps its size under its new number.
   prove every number, group in order {
     labels.count(each => each == number) == grouping.group_of.count(each => each == group)
   }

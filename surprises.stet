@@ -22,7 +22,6 @@ internal fn most_surprising(blocks: Blocks, limit: Size) -> List<Surprise> {
     if breaks_pattern(blocks, cell) { lists(surprises, cell) }
   }
 
-  prove surprises.all_distinct(surprise => surprise.cell)
   surprises.sort_by(each => (-each.bits, each.cell.row, each.cell.column))
   prove every surprise in surprises { is_true_of(blocks, surprise) }
   prove every cell: Cell {

@@ -187,6 +187,7 @@ fn line_starts(cells: [Cell], axis: Axis, line_count: Side) -> List<Int> {
 
   var starts = List.filled(line_count + 1, 0)
   for at, cell in cells {
+    // Each line's cells are counted in the entry after its own.
     invariant every line, count in starts {
       count == cells[..at].count(each => each.along(axis) == line - 1)
     }
@@ -232,6 +233,7 @@ internal fn Table.select(self, axis: Axis, lines: [Int]) -> Table {
 
   var cells = List<Cell>()
   for row, line in lines {
+    // No earlier line has lost a cell.
     invariant every done in 0..row {
       every column in positions_in(@cells, axis, lines[done]) {
         cells.has(Cell { row: done, column })
